@@ -1,0 +1,27 @@
+# Notes
+
+## Open questions
+- **Who sets an order's quota?** The spec doesn't say. The caller does, up to 1,000 plates. There
+  are no accounts, so nothing limits how many orders one person makes.
+- **Does the archive keep an order?** The spec has no step that submits one. An order lasts as long
+  as its connection, and the caller passes the printed order to the archivist.
+- **Where do the plates come from?** From a JSON catalog that the archive supplies, which is read
+  once at the start. Its centers have to be ICRS (J2000), since old logbook coordinates aren't
+  precessed here.
+- **Is an ideal camera close enough?** A plate is taken to be a flat (gnomonic) picture of the sky,
+  with no lens distortion. A star moves in a straight line, with no parallax or radial velocity.
+- **Does a crack through the star rule a plate out?** No. The plate still covered the star, so it's
+  found and marked, and the server prefers a sounder plate of the same year.
+
+## Rules that must always hold
+1. A search finds every plate that had my star on it on the plate's own date, and was sensitive
+   enough to show it, and finds no other. That holds at the poles and across 0h too.
+2. The spot that I'm given is where the star is on the glass, and its distances from the edges and
+   the cracks are true.
+3. My order never has the same plate twice, and never has more plates than its quota.
+4. My order only has plates that were found for my present target. Once I change the target, nothing
+   from the earlier one is left.
+5. When the server fills my order, it keeps the plates that I added, leaves out those that I
+   dropped, and leaves no place empty that a plate could take.
+6. The server never gives a year a second plate while a year with a usable plate has none.
+7. Nothing that another caller sends changes my results or my order.
