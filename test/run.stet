@@ -1,0 +1,28 @@
+// A short check of the built server, on real sockets.
+import exec
+import io
+import net
+import settings
+import unix
+
+fn main() {
+  program = Env.get("PROGRAM") else panic("PROGRAM isn't set")
+  port = settings.port("PORT") else panic("PORT isn't set")
+  io.save("plates.json", "[]")
+  command = exec.any_program(program, ["--listen", "127.0.0.1:{port}", "--catalog", "plates.json"])
+  :started(server) = exec.start(command, exec.Start { output: :pipe, error: :inherit })
+    else panic("the server didn't start")
+  if Exec.stream(server, :output)?.next() is none { panic("the server didn't start") }
+
+  var callers = List<net.Conn>()
+  for _ in 0..100 { callers.push(net.connect("127.0.0.1", port)) }
+  for caller in callers {
+    if not (caller.next() else []).starts_with("OK Old Sky") { panic("no greeting") }
+  }
+
+  // On Windows, :term is a kill.
+  stopped = exec.stop(server, :term, 10s)
+  if stopped is not :exited(0) and Process.system() is not :windows {
+    panic("the server didn't stop cleanly")
+  }
+}
