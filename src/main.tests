@@ -76,7 +76,9 @@ test "the server won't start on a bad catalog" with scenarios {
     (record("A2", "1900-02-30"), ":2: date must"),
     (record("A2", "0190-01-01"), ":2: date: must be in the years"),
     (record("A2", "1900-01-01", dec: 90.5), ":2: dec must"),
-    (record("A2", "1900-01-01", more: `,"craks":[]`), ":2: the name at column 123"),
+    (record("A2", "1900-01-01", more: `,"craks":[]`), ":2: craks isn't allowed"),
+    (record("A2", "1900-01-01", more: `,"cracks":[[]]`), "must have a point"),
+    (record("A2", "1900-01-01", more: `,"cracks":[[{"x":5,"y":101}]]`), "off the glass"),
     (record("A2", "1900-01-01").replace("200", "0"), ":2: width_mm must"),
   )
   scenarios.run(main, autostart: false, files: [("plates.json", catalog_of([good, bad]))], () => {

@@ -1,6 +1,10 @@
-// One glass plate, as the catalog records it.
+// One glass plate, and where a star fell on it.
+//
+// Places on the glass are in millimeters from its left and bottom edges. It's held so that the sky
+// looks as it does overhead: with no rotation, north is up and east is to the left.
 import json { Json }
-import ./sky { Declination, Magnitude, PlateDate, RightAscension }
+import vectors { Vec2, vec2 }
+import ./sky { Declination, Magnitude, PlateDate, Position, RightAscension, Target }
 
 // Callers type an id as one word, and it's sent back in replies.
 pub type PlateId = Text
@@ -9,6 +13,12 @@ pub type PlateId = Text
 
 pub type Length = F64 where 1.0 <= it <= 10_000.0
 pub type Scale = F64 where 0.01 <= it <= 100_000.0
+pub type Rotation = F64 where -360.0 <= it <= 360.0
+
+pub type Point = Vec2<F64>
+
+// A line through these points. A single point is a chip.
+pub type Crack = List<Point> where not it.is_empty(), "must have a point"
 
 pub data Plate is Json {
   id: PlateId,
@@ -19,4 +29,51 @@ pub data Plate is Json {
   height_mm: Length,
   arcsec_per_mm: Scale,
   limiting_magnitude: Magnitude,  // the faintest star that it shows
+  rotation: Rotation = 0.0,       // which way its top faces, in degrees from north through east
+  cracks: List<Crack> = [],
+}
+  where cracks.all(crack => crack.all(point => is_on_glass(point, width_mm, height_mm))),
+    "has a crack that is off the glass"
+
+fn is_on_glass(point: Point, width_mm: F64, height_mm: F64) -> Bool {
+  0.0 <= point.x <= width_mm and 0.0 <= point.y <= height_mm
+}
+
+// Where the target was on this plate's own date, or none if that's off the glass.
+pub fn Plate.locate(self, target: Target) -> Point? {
+  claim if result is some(spot) { 0.0 <= spot.x <= @width_mm and 0.0 <= spot.y <= @height_mm }
+
+  offset = try sky.project(target.direction_on(@date), Position { ra: @ra, dec: @dec })
+  (sin, cos) = (@rotation.to_radians().sin(), @rotation.to_radians().cos())
+  leftward = (offset.x * cos - offset.y * sin) / @arcsec_per_mm
+  upward = (offset.x * sin + offset.y * cos) / @arcsec_per_mm
+  spot = vec2(@width_mm / 2.0 - leftward, @height_mm / 2.0 + upward)
+  if is_on_glass(spot, @width_mm, @height_mm) { spot } else { none }
+}
+
+pub fn Plate.shows(self, target: Target) -> Bool {
+  target.magnitude <= @limiting_magnitude and @locate(target) is not none
+}
+
+pub data Margins { left: F64, right: F64, bottom: F64, top: F64 }
+
+pub fn Plate.margins(self, spot: Point) -> Margins {
+  Margins { left: spot.x, right: @width_mm - spot.x, bottom: spot.y, top: @height_mm - spot.y }
+}
+
+pub fn distance_to_crack(spot: Point, crack: Crack) -> F64 {
+  var nearest = (spot - crack[0]).length()
+  for end in 1..crack.size {
+    nearest = min(nearest, distance_to_segment(spot, crack[end - 1], crack[end]))
+  }
+
+  nearest
+}
+
+fn distance_to_segment(spot: Point, start: Point, end: Point) -> F64 {
+  segment = end - start
+  along = (spot - start).dot(segment)
+  if along <= 0.0 { return (spot - start).length() }
+  if along >= segment.length_squared() { return (spot - end).length() }
+  segment.cross(spot - start).abs() / segment.length()
 }

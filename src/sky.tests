@@ -1,8 +1,4 @@
-import ./helpers { date, is_near }
-
-fn star(ra: RightAscension, dec: Declination, east: Drift = 0.0, north: Drift = 0.0) -> Target {
-  Target { ra, dec, east_drift: east, north_drift: north, magnitude: 10.0 }
-}
+import ./helpers { date, is_near, star }
 
 fn is_at(target: Target, day: Str, ra: F64, dec: F64) -> Bool {
   position = position_of(target.direction_on(date(day)))

@@ -1,0 +1,129 @@
+import random
+import time
+import ./helpers { is_near, plate_at, star }
+
+fn is_at(spot: Point?, x: F64, y: F64) -> Bool {
+  spot is some(point) and is_near(point.x, x, 0.01) and is_near(point.y, y, 0.01)
+}
+
+test "north is up and east is to the left, until the plate is rotated" {
+  upright = plate_at(180.0, 0.0)
+  expect is_at(upright.locate(star(180.0, 0.0)), 100.0, 50.0)
+  expect is_at(upright.locate(star(180.5, 0.0)), 70.0, 50.0)
+  expect is_at(upright.locate(star(180.0, 0.5)), 100.0, 80.0)
+
+  east_up = Plate { ..upright, rotation: 90.0 }
+  expect is_at(east_up.locate(star(180.5, 0.0)), 100.0, 80.0)
+  expect is_at(east_up.locate(star(180.0, 0.5)), 130.0, 50.0)
+}
+
+test "a star is looked for where it was on the plate's date" {
+  runaway = star(180.0, 1.0, north: 18_000.0)  // half a degree in a century
+  expect is_at(plate_at(180.0, 0.0, "1900-01-01").locate(runaway), 100.0, 80.0)
+  expect plate_at(180.0, 0.0, "1990-01-01").locate(runaway) is none
+  expect plate_at(180.0, 1.5, "1900-01-01").locate(runaway) is none
+}
+
+test "a plate reaches across 0h and over a pole" {
+  expect is_at(plate_at(0.25, 0.0).locate(star(359.75, 0.0)), 130.0, 50.0)
+  expect is_at(plate_at(359.75, 0.0).locate(star(0.25, 0.0)), 70.0, 50.0)
+  expect is_at(plate_at(10.0, 89.75).locate(star(190.0, 89.75)), 100.0, 80.0)
+  expect is_at(plate_at(0.0, -90.0).locate(star(90.0, -89.5)), 70.0, 50.0)
+  expect is_at(plate_at(0.0, 90.0).locate(star(each(0.0, 77.0, 360.0), 90.0)), 100.0, 50.0)
+}
+
+test "a plate doesn't cover the opposite side of the sky" {
+  expect plate_at(180.0, 30.0).locate(star(0.0, -30.0)) is none
+}
+
+test "a plate shows stars down to its limit" {
+  expect plate_at(180.0, 0.0).shows(Target { ..star(180.0, 0.0), magnitude: 15.0 })
+  expect not plate_at(180.0, 0.0).shows(Target { ..star(180.0, 0.0), magnitude: 15.01 })
+}
+
+test "a crack is measured at its nearest point" {
+  bent: Crack = [vec2(0.0, 0.0), vec2(10.0, 0.0), vec2(10.0, 0.0), vec2(10.0, 10.0)]
+  expect distance_to_crack(vec2(4.0, 3.0), bent) == 3.0
+  expect distance_to_crack(vec2(8.0, 7.0), bent) == 2.0
+  expect distance_to_crack(vec2(13.0, 14.0), bent) == 5.0
+  expect distance_to_crack(vec2(10.0, 5.0), bent) == 0.0
+  expect distance_to_crack(vec2(3.0, 4.0), [vec2(0.0, 0.0)]) == 5.0
+}
+
+// The model below is a navigator's spherical trigonometry, in radians. It has no vectors, and
+// shares nothing with the code.
+type Place { ra: F64, dec: F64 }
+
+// How far `to` is from `from`, and on what bearing east of north.
+fn course(from: Place, to: Place) -> (F64, F64) {
+  turn = to.ra - from.ra
+  east = to.dec.cos() * turn.sin()
+  north = from.dec.cos() * to.dec.sin() - from.dec.sin() * to.dec.cos() * turn.cos()
+  ahead = from.dec.sin() * to.dec.sin() + from.dec.cos() * to.dec.cos() * turn.cos()
+  (east.hypot(north).atan2(ahead), east.atan2(north))
+}
+
+// Solves the triangle that the two places make with the north pole.
+fn travel(from: Place, distance: F64, bearing: F64) -> Place {
+  (from_pole, turn) = course(
+    Place { ra: 0.0, dec: from.dec },
+    Place { ra: bearing, dec: 90.0.to_radians() - distance },
+  )
+  Place { ra: from.ra + turn, dec: 90.0.to_radians() - from_pole }
+}
+
+fn model_place(target: Target, year: F64) -> Place {
+  drift = (target.east_drift.hypot(target.north_drift) / 3_600_000.0).to_radians()
+  travel(
+    Place { ra: target.ra.to_radians(), dec: target.dec.to_radians() },
+    (drift * (year - target.epoch)).atan(),
+    target.east_drift.atan2(target.north_drift),
+  )
+}
+
+fn model_spot(glass: Plate, target: Target) -> Point {
+  julian_day = 2_440_588.0 + F64(glass.date.day_number())
+  (distance, bearing) = course(
+    Place { ra: glass.ra.to_radians(), dec: glass.dec.to_radians() },
+    model_place(target, 2000.0 + (julian_day - 2_451_545.0) / 365.25),
+  )
+  radius = distance.tan() * 206_264.806_247_096 / glass.arcsec_per_mm
+  angle = bearing - glass.rotation.to_radians()
+  vec2(glass.width_mm / 2.0 - radius * angle.sin(), glass.height_mm / 2.0 + radius * angle.cos())
+}
+
+fn between(edit rng: random.Rng, low: F64, high: F64) -> F64 { low + rng.float() * (high - low) }
+
+test "a spot agrees with spherical trigonometry" (seed: u64) {
+  var rng = random.new(seed), hits = 0
+  for trial in 0..400 {
+    target = Target {
+      ra: [0.0, 0.1, 359.9, 360.0, between(edit rng, 0.0, 360.0)][trial % 5],
+      dec: [90.0, -90.0, 89.8, -89.8, 0.0, 60.0, between(edit rng, -90.0, 90.0)][trial % 7],
+      east_drift: between(edit rng, -20_000.0, 20_000.0),
+      north_drift: between(edit rng, -20_000.0, 20_000.0),
+      magnitude: 10.0,
+      epoch: between(edit rng, 1950.0, 2020.0),
+    }
+
+    scale = [20.0, 60.0, 1200.0][trial % 3]
+    distance = (between(edit rng, 0.0, 120.0) * scale / 3600.0).to_radians()
+    center = travel(model_place(target, 1925.0), distance, between(edit rng, 0.0, 6.3))
+    glass = Plate {
+      ..plate_at((center.ra.to_degrees() + 360.0) % 360.0, center.dec.to_degrees()),
+      date: time.Date { year: 1860 + rng.below(130), month: 1 + rng.below(12), day: 28 },
+      arcsec_per_mm: scale,
+      rotation: between(edit rng, -360.0, 360.0),
+    }
+
+    expected = model_spot(glass, target)
+    if 0.0 <= expected.x <= 200.0 and 0.0 <= expected.y <= 100.0 {
+      expect glass.locate(target) is some(spot) and is_near((spot - expected).length(), 0.0)
+      hits += 1
+    } else {
+      expect glass.locate(target) is none
+    }
+  }
+
+  expect 100 < hits < 300  // so that both answers were tried
+}
