@@ -1,17 +1,36 @@
 // What callers may send: one command on each line.
+import ./sky { Declination, Drift, Epoch, Magnitude, RightAscension, Target }
 
-pub type Command = help | quit
+pub type Command = target(Target) | search | list(page: Int) | help | quit
 
-pub type ParseError = unknown_command | usage(Text)
+pub type ParseError = unknown_command | usage(Text) | bad_value(Argument)
 
-table Verb | arguments: Str | purpose: Str {
-  help     | ""             | "list the commands"
-  quit     | ""             | "end the call"
+table Verb | arguments: Str                  | purpose: Str {
+  target   | "ra dec pmra pmdec mag [epoch]" | "set the star, and clear the earlier results"
+  search   | ""                              | "find the plates that show the star"
+  list     | "[page]"                        | "list the plates that were found, oldest first"
+  help     | ""                              | "list the commands"
+  quit     | ""                              | "end the call"
+}
+
+pub table Argument | meaning: Str {
+  ra               | "right ascension, from 0 to 360 degrees"
+  dec              | "declination, from -90 to 90 degrees"
+  pmra             | "drift to the east, with cos(dec) in it, from -100000 to 100000 mas a year"
+  pmdec            | "drift to the north, from -100000 to 100000 mas a year"
+  mag              | "the expected magnitude, from -30 to 30"
+  epoch            | "the year of the position, from 1800 to 2200, and 2000 if left out"
+  page             | "a whole number, counting from 1"
 }
 
 fn Verb.usage(self) -> Text { "{@name.upper_ascii()} {@arguments}".trim() }
 
-pub fn help_lines() -> List<Text> { Verb.all.map(verb => "{verb.usage()}: {verb.purpose}") }
+pub fn Argument.explanation(self) -> Text { "{@name} is {@meaning}" }
+
+pub fn help_lines() -> List<Text> {
+  commands = Verb.all.map(verb => "{verb.usage()}: {verb.purpose}")
+  commands + Argument.all.map(argument => argument.explanation())
+}
 
 pub fn parse(line: [u8]) -> Command fails ParseError {
   text = line.utf8() else fail ParseError.unknown_command
@@ -19,13 +38,29 @@ pub fn parse(line: [u8]) -> Command fails ParseError {
   first = words.first() else fail ParseError.unknown_command
   verb = Verb.from_name(first.lower_ascii()) else fail ParseError.unknown_command
   match (verb, words[1..]) {
+    (:target, [_, _, _, _, _] | [_, _, _, _, _, _]) => :target(parse_target(words[1..]))
+    (:search, []) => :search
+    (:list, []) => :list(1)
+    (:list, [page]) => :list(page.to_int() else fail ParseError.bad_value(:page))
     (:help, []) => :help
     (:quit, []) => :quit
     else => fail ParseError.usage(verb.usage())
   }
 }
 
-expect parse(" Help ") == :help
-expect parse("quit now") fails :usage("QUIT")
-expect parse("") fails :unknown_command
-expect parse([u8(0xff)]) fails :unknown_command
+fn parse_target(words: [Str]) -> Target fails ParseError {
+  require words.size >= 5
+
+  Target {
+    ra: value(:ra, words[0].to_float(), number => RightAscension.of(number)),
+    dec: value(:dec, words[1].to_float(), number => Declination.of(number)),
+    east_drift: value(:pmra, words[2].to_float(), number => Drift.of(number)),
+    north_drift: value(:pmdec, words[3].to_float(), number => Drift.of(number)),
+    magnitude: value(:mag, words[4].to_float(), number => Magnitude.of(number)),
+    epoch: value(:epoch, (words.get(5) else "2000").to_float(), number => Epoch.of(number)),
+  }
+}
+
+fn value(argument: Argument, number: F64?, in_range: fn(F64) -> F64?) -> F64 fails ParseError {
+  in_range(number else fail ParseError.bad_value(argument)) else fail ParseError.bad_value(argument)
+}

@@ -29,7 +29,7 @@ test "a caller is greeted, may make a typo, and quits" with scenarios {
   with_server([record("A1", "1900-01-01")], () => {
     expect send("a", "") == "OK Old Sky Plate Finder, 1 plate. Send HELP for the commands\n"
     expect send("a", "halp\n") == "ERR unknown_command send HELP for the commands\n"
-    expect send("a", "help\r\n").ends_with("help QUIT: end the call\nOK end of help\n")
+    expect send("a", "help\r\n").contains("\nhelp QUIT: end the call\n")
 
     last = write_bytes("a", "QUIT\nHELP\n", 1s)
     expect last.bytes() == "OK goodbye\n"
@@ -86,5 +86,78 @@ test "the server won't start on a bad catalog" with scenarios {
     expect outcome.exit_code == 2
     expect outcome.stdout == ""
     expect outcome.stderr.contains(complaint)
+  })
+}
+
+// Sends one line, and expects these lines back.
+fn exchange(line: Str, expected: [Str]) {
+  expect send("a", "{line}\n") == "{expected.join("\n")}\n"
+}
+
+fn set_target(star: Str) {
+  expect send("a", "TARGET {star}\n").ends_with("\nOK target set\n")
+}
+
+const no_search = "ERR no_search this target has no results yet, so send SEARCH"
+
+test "a search follows the star across 0h, and leaves out shallow plates" with scenarios {
+  records = [
+    record("late", "2000-01-01", ra: 1.0),
+    record("early", "1900-01-01", ra: 358.0),
+    record("star-had-left", "2000-01-01", ra: 358.0),
+    record("star-hadnt-come", "1900-01-01", ra: 1.5),
+    record("shallow", "1950-01-01", ra: 0.0).replace(":15", ":11.9"),
+  ]
+  with_server(records, () => {
+    call("a")
+    exchange("SEARCH", ["ERR no_target set one with TARGET"])
+    exchange("TARGET 0.5 0 36000 0 12", [
+      "target ra=0.500000 dec=0.000000 pmra=36000 pmdec=0 mag=12 epoch=2000",
+      "OK target set",
+    ])
+    exchange("LIST", [no_search])
+    exchange("SEARCH", ["OK found 2 plates, 1900-01-01 to 2000-01-01"])
+    exchange("LIST", [
+      "plate early 1900-01-01 x=9.97 y=50.00 limit=15",
+      "plate late 2000-01-01 x=130.00 y=50.00 limit=15",
+      "OK page 1 of 1",
+    ])
+  })
+}
+
+test "a new target clears the results, and a refused one doesn't" with scenarios {
+  with_server([record("A1", "1900-01-01")], () => {
+    call("a")
+    set_target("180 0 0 0 12")
+    exchange("SEARCH", ["OK found 1 plate, 1900-01-01 to 1900-01-01"])
+    expect send("a", "TARGET 10 91 0 0 12\n").starts_with("ERR bad_value dec is declination")
+    exchange("LIST", ["plate A1 1900-01-01 x=100.00 y=50.00 limit=15", "OK page 1 of 1"])
+
+    set_target("10 0 0 0 12")
+    exchange("LIST", [no_search])
+    exchange("SEARCH", ["OK found 0 plates"])
+    exchange("LIST", ["OK page 1 of 1"])
+  })
+}
+
+// The plates P1900, P1901 and so on, one for each year.
+fn yearly_records(count: Size) -> List<Text> {
+  List.filled_by(count, at => record("P{1900 + at}", "{1900 + at}-06-01"))
+}
+
+fn ids_in(reply: Str) -> List<Text> {
+  reply.lines().filter_map(line => line.strip_prefix("plate ").map(rest => "{rest.cut(' ').0}"))
+}
+
+test "the pages list each plate once, oldest first" with scenarios {
+  (count, pages) = each((20, 1), (21, 2), (40, 2))
+  with_server(yearly_records(count).reversed(), () => {
+    _ = send("a", "TARGET 180 0 0 0 12\nSEARCH\n")
+    var listed = List<Text>()
+    for page in 1..=pages { listed += ids_in(send("a", "LIST {page}\n")) }
+    expect listed == List.filled_by(count, at => "P{1900 + at}")
+    for page in [0, -1, pages + 1, Int.max_value()] {
+      exchange("LIST {page}", ["ERR no_page the list has no such page"])
+    }
   })
 }

@@ -2,6 +2,15 @@
 // with OK or ERR.
 import ./catalog { Catalog }
 import ./command { ParseError }
+import ./results { Results, Sighting }
+import ./sky { Target }
+
+// Why a command that was understood can't be carried out. Each name is also its code.
+pub table Refusal | explanation: Str {
+  no_target       | "set one with TARGET"
+  no_search       | "this target has no results yet, so send SEARCH"
+  no_page         | "the list has no such page"
+}
 
 fn ok(summary: Str, lines: [Text] = []) -> Text {
   "{lines.map(line => "{line}\n").join("")}OK {summary}\n"
@@ -28,5 +37,44 @@ pub fn not_understood(problem: ParseError) -> Text {
   match problem {
     :unknown_command => error("unknown_command", "send HELP for the commands")
     :usage(usage) => error("usage", usage)
+    :bad_value(argument) => error("bad_value", argument.explanation())
   }
 }
+
+pub fn refused(refusal: Refusal) -> Text { error(refusal.name, refusal.explanation) }
+
+pub fn target_set(target: Target) -> Text { ok("target set", [target_line(target)]) }
+
+pub fn searched(results: Results) -> Text {
+  summary = "found {plate_count(results.found.size)}"
+  first = results.catalog.plates[results.found.first() else return ok(summary)]
+  last = results.catalog.plates[results.found[results.found.size - 1]]
+  ok("{summary}, {first.date} to {last.date}")
+}
+
+pub fn page(results: Results, page: Int) -> Text fails Refusal {
+  numbers = results.page(page) else fail Refusal.no_page
+  lines = numbers.map(number => plate_line(results.sighting(number)))
+  ok("page {page} of {results.page_count()}", lines)
+}
+
+fn target_line(target: Target) -> Text {
+  drift = "pmra={target.east_drift} pmdec={target.north_drift}"
+  "target {coordinates(target.ra, target.dec)} {drift} mag={target.magnitude} epoch={target.epoch}"
+}
+
+fn plate_line(sighting: Sighting) -> Text {
+  Sighting { plate, spot } = sighting
+  "plate {plate.id} {plate.date} x={mm(spot.x)} y={mm(spot.y)} limit={plate.limiting_magnitude}"
+}
+
+fn mm(length: F64) -> Text { length.to_fixed(2) }
+
+fn coordinates(ra: F64, dec: F64) -> Text { "ra={degrees(ra)} dec={degrees(dec)}" }
+
+fn degrees(angle: F64) -> Text {
+  rounded = angle.to_fixed(6)
+  if rounded is "360.000000" | "-0.000000" { "0.000000" } else { rounded }
+}
+
+expect coordinates(359.999_999_9, -0.000_000_1) == "ra=0.000000 dec=0.000000"

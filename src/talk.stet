@@ -4,6 +4,7 @@ import server/listener
 import ./catalog { Catalog }
 import ./command
 import ./reply
+import ./session { Session }
 
 const max_line_size = 1024
 
@@ -15,6 +16,7 @@ pub const options: listener.Options = listener.Options {
 }
 
 pub fn handle_connection(edit connection: listener.Connection, catalog: Frozen<Catalog>) {
+  var session = Session.new(catalog)
   connection.send(reply.greeting(catalog))
   loop {
     connection.mark_idle()  // A shutdown doesn't wait for a connection that is between requests.
@@ -27,10 +29,8 @@ pub fn handle_connection(edit connection: listener.Connection, catalog: Frozen<C
       continue
     }
 
-    match request {
-      :help => connection.send(reply.help())
-      :quit => return connection.send(reply.goodbye())
-    }
+    connection.send(session.answer(request))
+    if request is :quit { return }
   }
 }
 

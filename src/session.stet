@@ -1,0 +1,45 @@
+// One caller's dialogue. It belongs to their connection, and no other can reach it.
+import ./catalog { Catalog }
+import ./command { Command }
+import ./reply { Refusal }
+import ./results { Results }
+import ./sky { Target }
+
+// All that comes of a search is inside its Results, so it goes when the target is replaced.
+type Stage = no_target | targeted(Target) | searched(Results)
+
+pub type Session { catalog: Frozen<Catalog>, stage: Stage = :no_target }
+
+pub fn Session.new(catalog: Frozen<Catalog>) -> Session { Session { catalog } }
+
+pub fn Session.answer(edit self, command: Command) -> Text {
+  // A new target clears the earlier results.
+  claim if command is :target(given) { @stage is :targeted(target) and identical(target, given) }
+
+  @run(command) catch refusal { reply.refused(refusal) }
+}
+
+fn Session.run(edit self, command: Command) -> Text fails Refusal {
+  match command {
+    :help => reply.help()
+    :quit => reply.goodbye()
+    :target(target) => {
+      @stage = :targeted(target)
+      reply.target_set(target)
+    }
+    :search => {
+      // The catalog doesn't change, so a second search would find the same plates.
+      if @stage is :targeted(target) { @stage = :searched(results.search(@catalog, target)) }
+      reply.searched(@results())
+    }
+    :list(page) => reply.page(@results(), page)
+  }
+}
+
+fn Session.results(self) -> edit Results fails Refusal {
+  match edit @stage {
+    :no_target => fail Refusal.no_target
+    :targeted(_) => fail Refusal.no_search
+    :searched(found) => found
+  }
+}
