@@ -1,7 +1,15 @@
 // What callers may send: one command on each line.
 import ./sky { Declination, Drift, Epoch, Magnitude, RightAscension, Target }
 
-pub type Command = target(Target) | search | list(page: Int) | help | quit
+pub type Command =
+  | target(Target)
+  | search
+  | list(page: Int)
+  | browse(id: Text?)
+  | next
+  | previous
+  | help
+  | quit
 
 pub type ParseError = unknown_command | usage(Text) | bad_value(Argument)
 
@@ -9,6 +17,9 @@ table Verb | arguments: Str                  | purpose: Str {
   target   | "ra dec pmra pmdec mag [epoch]" | "set the star, and clear the earlier results"
   search   | ""                              | "find the plates that show the star"
   list     | "[page]"                        | "list the plates that were found, oldest first"
+  browse   | "[plate]"                       | "show the star's distance from a plate's edges and cracks"
+  next     | ""                              | "browse the next plate"
+  prev     | ""                              | "browse the plate before"
   help     | ""                              | "list the commands"
   quit     | ""                              | "end the call"
 }
@@ -20,6 +31,7 @@ pub table Argument | meaning: Str {
   pmdec            | "drift to the north, from -100000 to 100000 mas a year"
   mag              | "the expected magnitude, from -30 to 30"
   epoch            | "the year of the position, from 1800 to 2200, and 2000 if left out"
+  plate            | "the id of a plate that was found"
   page             | "a whole number, counting from 1"
 }
 
@@ -42,6 +54,10 @@ pub fn parse(line: [u8]) -> Command fails ParseError {
     (:search, []) => :search
     (:list, []) => :list(1)
     (:list, [page]) => :list(page.to_int() else fail ParseError.bad_value(:page))
+    (:browse, []) => :browse(none)
+    (:browse, [id]) => :browse(id)
+    (:next, []) => :next
+    (:prev, []) => :previous
     (:help, []) => :help
     (:quit, []) => :quit
     else => fail ParseError.usage(verb.usage())

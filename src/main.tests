@@ -161,3 +161,52 @@ test "the pages list each plate once, oldest first" with scenarios {
     }
   })
 }
+
+test "browsing shows the edges, and the cracks from nearest to farthest" with scenarios {
+  cracks = `,"cracks":[[{"x":0,"y":0}],[{"x":80,"y":0},{"x":80,"y":90},{"x":95,"y":100}]]`
+  records = [record("cracked", "1900-01-01", more: cracks), record("whole", "2000-01-01")]
+  with_server(records, () => {
+    _ = send("a", "TARGET 180.5 0 0 -9000 12\nSEARCH\n")
+    exchange("BROWSE", [
+      "plate cracked 1900-01-01 x=70.00 y=65.00 limit=15",
+      "star ra=180.500000 dec=0.249992",
+      "edges left=70.00 right=130.00 bottom=65.00 top=35.00",
+      "crack distance=10.00 path=80.00,0.00;80.00,90.00;95.00,100.00",
+      "crack distance=95.52 path=0.00,0.00",
+      "OK plate 1 of 2",
+    ])
+    exchange("NEXT", [
+      "plate whole 2000-01-01 x=70.00 y=50.00 limit=15",
+      "star ra=180.500000 dec=0.000000",
+      "edges left=70.00 right=130.00 bottom=50.00 top=50.00",
+      "OK plate 2 of 2",
+    ])
+  })
+}
+
+// The ids of the plates in a reply, or else its error's code.
+fn ask(line: Str) -> Text {
+  reply = send("a", "{line}\n")
+  if reply.strip_prefix("ERR ") is some(error) { error.cut(' ').0 } else { ids_in(reply).join(" ") }
+}
+
+test "browsing stays among the plates that were found" with scenarios {
+  with_server(yearly_records(3) + [record("elsewhere", "1901-01-01", ra: 20.0)], () => {
+    _ = send("a", "TARGET 180 0 0 0 12\nSEARCH\n")
+    expect ask("NEXT") == "not_browsing"
+    expect ask("BROWSE P1901") == "P1901"
+    expect ask("BROWSE elsewhere") == "not_found"
+    expect ask("BROWSE p1901") == "unknown_plate"
+    expect ask("NEXT") == "P1902"
+    expect ask("NEXT") == "no_more"
+    expect ask("PREV") == "P1901"
+    expect ask("PREV") == "P1900"
+    expect ask("PREV") == "no_more"
+
+    set_target("90 0 0 0 12")
+    expect ask("NEXT") == "no_search"
+    expect ask("SEARCH") == ""
+    expect ask("NEXT") == "not_browsing"
+    expect ask("BROWSE") == "no_more"
+  })
+}

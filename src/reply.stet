@@ -2,15 +2,10 @@
 // with OK or ERR.
 import ./catalog { Catalog }
 import ./command { ParseError }
+import ./plate { Crack, Margins, Point }
+import ./refusal { Refusal }
 import ./results { Results, Sighting }
 import ./sky { Target }
-
-// Why a command that was understood can't be carried out. Each name is also its code.
-pub table Refusal | explanation: Str {
-  no_target       | "set one with TARGET"
-  no_search       | "this target has no results yet, so send SEARCH"
-  no_page         | "the list has no such page"
-}
 
 fn ok(summary: Str, lines: [Text] = []) -> Text {
   "{lines.map(line => "{line}\n").join("")}OK {summary}\n"
@@ -53,9 +48,26 @@ pub fn searched(results: Results) -> Text {
 }
 
 pub fn page(results: Results, page: Int) -> Text fails Refusal {
-  numbers = results.page(page) else fail Refusal.no_page
-  lines = numbers.map(number => plate_line(results.sighting(number)))
+  lines = results.page(page).map(number => plate_line(results.sighting(number)))
   ok("page {page} of {results.page_count()}", lines)
+}
+
+pub fn browsed(results: Results) -> Text fails Refusal {
+  position = results.position()
+  sighting = results.sighting(results.found[position])
+  Sighting { plate: glass, spot } = sighting
+  star = sky.position_of(results.target.direction_on(glass.date))
+  Margins { left, right, bottom, top } = glass.margins(spot)
+  lines: List<Text> = [
+    plate_line(sighting),
+    "star {coordinates(star.ra, star.dec)}",
+    "edges left={mm(left)} right={mm(right)} bottom={mm(bottom)} top={mm(top)}",
+  ]
+  cracks = glass.cracks.sorted_by(crack => plate.distance_to_crack(spot, crack))
+  ok(
+    "plate {position + 1} of {results.found.size}",
+    lines + cracks.map(crack => crack_line(spot, crack)),
+  )
 }
 
 fn target_line(target: Target) -> Text {
@@ -64,8 +76,13 @@ fn target_line(target: Target) -> Text {
 }
 
 fn plate_line(sighting: Sighting) -> Text {
-  Sighting { plate, spot } = sighting
-  "plate {plate.id} {plate.date} x={mm(spot.x)} y={mm(spot.y)} limit={plate.limiting_magnitude}"
+  Sighting { plate: glass, spot } = sighting
+  "plate {glass.id} {glass.date} x={mm(spot.x)} y={mm(spot.y)} limit={glass.limiting_magnitude}"
+}
+
+fn crack_line(spot: Point, crack: Crack) -> Text {
+  path = crack.map(point => "{mm(point.x)},{mm(point.y)}").join(";")
+  "crack distance={mm(plate.distance_to_crack(spot, crack))} path={path}"
 }
 
 fn mm(length: F64) -> Text { length.to_fixed(2) }

@@ -1,17 +1,20 @@
-// What a search found for one target.
+// What a search found for one target, and the caller's place in it.
 import ./catalog { Catalog, PlateNumber }
 import ./plate { Plate, Point }
+import ./refusal { Refusal }
 import ./sky { Target }
 
 pub type Results {
   pub readonly catalog: Frozen<Catalog>,
   pub readonly target: Target,
   pub readonly found: List<PlateNumber>,
+  cursor: Size? = none,  // the position in `found` of the plate that is being browsed
 }
   // These are exactly the plates that show the target, each once, in the catalog's order.
   claim every number in @found { number < @catalog.plates.size }
   claim every number, plate in @catalog.plates { @found.has(number) == plate.shows(@target) }
   claim every later in 1..@found.size { @found[later - 1] < @found[later] }
+  claim if @cursor is some(at) { at < @found.size }
 
 pub fn search(catalog: Frozen<Catalog>, target: Target) -> Results {
   claim identical(result.catalog, catalog) and identical(result.target, target)
@@ -38,7 +41,30 @@ const page_size = 20
 pub fn Results.page_count(self) -> Int { max(@found.size.ceil_div(page_size), 1) }
 
 // Pages are counted from 1.
-pub fn Results.page(self, page: Int) -> [PlateNumber]? {
-  if not (1 <= page <= @page_count()) { return none }
+pub fn Results.page(self, page: Int) -> [PlateNumber] fails Refusal {
+  if not (1 <= page <= @page_count()) { fail Refusal.no_page }
   @found[(page - 1) * page_size..].first_items(page_size)
+}
+
+// Where in `found` the plate with this id is.
+fn Results.position_of(self, id: Str) -> Size fails Refusal {
+  number = @catalog.number_of(id) else fail Refusal.unknown_plate
+  @found.find(number) else fail Refusal.not_found
+}
+
+// Where in `found` the plate that is being browsed is.
+pub fn Results.position(self) -> Size fails Refusal { @cursor else fail Refusal.not_browsing }
+
+// With no id, it begins at the oldest plate.
+pub fn Results.browse(edit self, id: Text?) fails Refusal {
+  @move_to(if id is some(given) { @position_of(given) } else { 0 })
+}
+
+pub fn Results.next(edit self) fails Refusal { @move_to(@position() + 1) }
+
+pub fn Results.previous(edit self) fails Refusal { @move_to(@position() - 1) }
+
+fn Results.move_to(edit self, position: Int) fails Refusal {
+  if not (0 <= position < @found.size) { fail Refusal.no_more }
+  @cursor = position
 }

@@ -1,7 +1,8 @@
 // One caller's dialogue. It belongs to their connection, and no other can reach it.
 import ./catalog { Catalog }
 import ./command { Command }
-import ./reply { Refusal }
+import ./refusal { Refusal }
+import ./reply
 import ./results { Results }
 import ./sky { Target }
 
@@ -33,6 +34,18 @@ fn Session.run(edit self, command: Command) -> Text fails Refusal {
       reply.searched(@results())
     }
     :list(page) => reply.page(@results(), page)
+    :browse(id) => {
+      @results().browse(id)
+      reply.browsed(@results())
+    }
+    :next => {
+      @results().next()
+      reply.browsed(@results())
+    }
+    :previous => {
+      @results().previous()
+      reply.browsed(@results())
+    }
   }
 }
 

@@ -1,0 +1,10 @@
+// Why a command that was understood can't be carried out. Each name is also its code in a reply.
+pub table Refusal | explanation: Str {
+  no_target       | "set one with TARGET"
+  no_search       | "this target has no results yet, so send SEARCH"
+  no_page         | "the list has no such page"
+  unknown_plate   | "the catalog has no plate with that id"
+  not_found       | "that plate missed the target, or wasn't sensitive enough"
+  not_browsing    | "no plate is being shown, so send BROWSE"
+  no_more         | "there are no more plates that way"
+}
