@@ -1,4 +1,5 @@
 // What callers may send: one command on each line.
+import ./order { Quota }
 import ./sky { Declination, Drift, Epoch, Magnitude, RightAscension, Target }
 
 pub type Command =
@@ -8,6 +9,10 @@ pub type Command =
   | browse(id: Text?)
   | next
   | previous
+  | quota(Quota)
+  | add(id: Text?)
+  | drop(id: Text?)
+  | order
   | help
   | quit
 
@@ -20,6 +25,10 @@ table Verb | arguments: Str                  | purpose: Str {
   browse   | "[plate]"                       | "show the star's distance from a plate's edges and cracks"
   next     | ""                              | "browse the next plate"
   prev     | ""                              | "browse the plate before"
+  quota    | "count"                         | "set how many plates the order may have"
+  add      | "[plate]"                       | "put a plate in the order"
+  drop     | "[plate]"                       | "take a plate out of the order, and keep it out"
+  order    | ""                              | "print the order, with where to look on each plate"
   help     | ""                              | "list the commands"
   quit     | ""                              | "end the call"
 }
@@ -31,7 +40,8 @@ pub table Argument | meaning: Str {
   pmdec            | "drift to the north, from -100000 to 100000 mas a year"
   mag              | "the expected magnitude, from -30 to 30"
   epoch            | "the year of the position, from 1800 to 2200, and 2000 if left out"
-  plate            | "the id of a plate that was found"
+  plate            | "the id of a plate that was found. ADD and DROP default to the one being browsed"
+  count            | "a whole number from 1 to 1000, and 10 until it is set"
   page             | "a whole number, counting from 1"
 }
 
@@ -58,11 +68,19 @@ pub fn parse(line: [u8]) -> Command fails ParseError {
     (:browse, [id]) => :browse(id)
     (:next, []) => :next
     (:prev, []) => :previous
+    (:quota, [count]) => :quota(parse_quota(count) else fail ParseError.bad_value(:count))
+    (:add, []) => :add(none)
+    (:add, [id]) => :add(id)
+    (:drop, []) => :drop(none)
+    (:drop, [id]) => :drop(id)
+    (:order, []) => :order
     (:help, []) => :help
     (:quit, []) => :quit
     else => fail ParseError.usage(verb.usage())
   }
 }
+
+fn parse_quota(word: Str) -> Quota? { Quota.of(try word.to_int()) }
 
 fn parse_target(words: [Str]) -> Target fails ParseError {
   require words.size >= 5

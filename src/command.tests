@@ -3,6 +3,8 @@ expect parse("list") == :list(1)
 expect parse("quit now") fails :usage("QUIT")
 expect parse("list 1 2") fails :usage("LIST [page]")
 expect parse("list two") fails :bad_value(:page)
+expect parse("quota 1000") == :quota(1000)
+expect parse("quota {each(0, 1001, -1)}") fails :bad_value(:count)
 expect parse("") fails :unknown_command
 expect parse([u8(0xff)]) fails :unknown_command
 

@@ -1,4 +1,5 @@
 // These tests run the real main on a simulated network and clock.
+import tasks
 import server/scenarios { checkpoint, send_sigterm, wait, write_bytes }
 
 const arguments = ["--listen", "127.0.0.1:8090", "--catalog", "plates.json"]
@@ -208,5 +209,59 @@ test "browsing stays among the plates that were found" with scenarios {
     expect ask("SEARCH") == ""
     expect ask("NEXT") == "not_browsing"
     expect ask("BROWSE") == "no_more"
+  })
+}
+
+test "an order refuses a repeat, and a plate over its quota" with scenarios {
+  with_server(yearly_records(3) + [record("elsewhere", "1901-01-01", ra: 20.0)], () => {
+    _ = send("a", "TARGET 180 0 0 0 12\nSEARCH\n")
+    exchange("QUOTA 2", ["OK order has 0 of 2 plates"])
+    expect ask("ADD") == "not_browsing"
+    expect ask("ADD elsewhere") == "not_found"
+    exchange("ADD P1902", ["OK order has 1 of 2 plates"])
+    expect ask("ADD P1902") == "already_ordered"
+    expect ask("BROWSE") == "P1900"
+    exchange("ADD", ["OK order has 2 of 2 plates"])
+    expect ask("ADD P1901") == "order_full"
+    expect ask("QUOTA 1") == "over_quota"
+    exchange("ORDER", [
+      "target ra=180.000000 dec=0.000000 pmra=0 pmdec=0 mag=12 epoch=2000",
+      "plate P1900 1900-06-01 x=100.00 y=50.00 limit=15",
+      "plate P1902 1902-06-01 x=100.00 y=50.00 limit=15",
+      "OK order has 2 of 2 plates",
+    ])
+
+    exchange("DROP", ["OK order has 1 of 2 plates"])
+    exchange("QUOTA 1", ["OK order has 1 of 1 plate"])
+    expect ask("ORDER") == "P1902"
+  })
+}
+
+test "an order outlasts a second search, but not a new target" with scenarios {
+  with_server(yearly_records(3), () => {
+    _ = send("a", "TARGET 180 0 0 0 12\nSEARCH\nQUOTA 2\nADD P1901\nSEARCH\n")
+    expect ask("ORDER") == "P1901"
+
+    set_target("180 0 0 0 13")
+    expect ask("ORDER") == "no_search"
+    expect ask("ADD P1901") == "no_search"
+    expect ask("SEARCH") == ""
+    expect send("a", "ORDER\n").ends_with("mag=13 epoch=2000\nOK order has 0 of 10 plates\n")
+  })
+}
+
+// With `only: []` there are no faults, and just the order of the server's tasks changes.
+test "callers at the same time each get their own results and order" with scenarios {
+  records = List.filled_by(3, at => record("P{at}", "1900-01-01", ra: F64(at * 90)))
+  with_server(records, () => {
+    transcripts = simulate(only: [], () => tasks.map_index(3, at => {
+      lines = ["TARGET {at * 90} 0 0 0 12", "SEARCH", "BROWSE", "ADD", "ORDER"]
+      lines.map(line => send("caller-{at}", "{line}\n")).join("")
+    }))
+
+    for at, transcript in transcripts {
+      expect ids_in(transcript) == ["P{at}", "P{at}"]
+      expect transcript.ends_with("OK order has 1 of 10 plates\n")
+    }
   })
 }

@@ -7,4 +7,7 @@ pub table Refusal | explanation: Str {
   not_found       | "that plate missed the target, or wasn't sensitive enough"
   not_browsing    | "no plate is being shown, so send BROWSE"
   no_more         | "there are no more plates that way"
+  already_ordered | "that plate is in the order"
+  order_full      | "the order has reached its quota, so DROP a plate or raise the QUOTA"
+  over_quota      | "the order has more plates than that, so DROP some first"
 }

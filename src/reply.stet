@@ -2,6 +2,7 @@
 // with OK or ERR.
 import ./catalog { Catalog }
 import ./command { ParseError }
+import ./order { Order }
 import ./plate { Crack, Margins, Point }
 import ./refusal { Refusal }
 import ./results { Results, Sighting }
@@ -68,6 +69,18 @@ pub fn browsed(results: Results) -> Text fails Refusal {
     "plate {position + 1} of {results.found.size}",
     lines + cracks.map(crack => crack_line(spot, crack)),
   )
+}
+
+pub fn order_changed(order: Order) -> Text { ok(order_summary(order)) }
+
+// It names the target, so that it can be passed to the archivist as it is.
+pub fn whole_order(results: Results) -> Text {
+  plates = results.order.oldest_first().map(number => plate_line(results.sighting(number)))
+  ok(order_summary(results.order), [target_line(results.target)] + plates)
+}
+
+fn order_summary(order: Order) -> Text {
+  "order has {order.plates.size} of {plate_count(order.quota)}"
 }
 
 fn target_line(target: Target) -> Text {

@@ -1,5 +1,6 @@
-// What a search found for one target, and the caller's place in it.
+// What a search found for one target, the caller's place in it, and the order made from it.
 import ./catalog { Catalog, PlateNumber }
+import ./order { Order, Quota }
 import ./plate { Plate, Point }
 import ./refusal { Refusal }
 import ./sky { Target }
@@ -8,6 +9,7 @@ pub type Results {
   pub readonly catalog: Frozen<Catalog>,
   pub readonly target: Target,
   pub readonly found: List<PlateNumber>,
+  pub readonly order: Order,
   cursor: Size? = none,  // the position in `found` of the plate that is being browsed
 }
   // These are exactly the plates that show the target, each once, in the catalog's order.
@@ -15,16 +17,19 @@ pub type Results {
   claim every number, plate in @catalog.plates { @found.has(number) == plate.shows(@target) }
   claim every later in 1..@found.size { @found[later - 1] < @found[later] }
   claim if @cursor is some(at) { at < @found.size }
+  // Only a plate that was found for this target can be ordered.
+  claim every number in @order.plates { @found.has(number) }
 
 pub fn search(catalog: Frozen<Catalog>, target: Target) -> Results {
   claim identical(result.catalog, catalog) and identical(result.target, target)
+  claim result.order.plates.is_empty() and result.order.dropped.is_empty()
 
   var found = List<PlateNumber>()
   for number, plate in catalog.plates {
     if plate.shows(target) { found.push(number) }
   }
 
-  Results { catalog, target, found }
+  Results { catalog, target, found, order: Order.new() }
 }
 
 // A plate that was found, and where to look on it.
@@ -68,3 +73,16 @@ fn Results.move_to(edit self, position: Int) fails Refusal {
   if not (0 <= position < @found.size) { fail Refusal.no_more }
   @cursor = position
 }
+
+// The plate with this id, or with no id, the one that is being browsed.
+fn Results.named(self, id: Text?) -> PlateNumber fails Refusal {
+  claim if succeeds { @found.has(result) }
+
+  @found[if id is some(given) { @position_of(given) } else { @position() }]
+}
+
+pub fn Results.set_quota(edit self, quota: Quota) fails Refusal { @order.set_quota(quota) }
+
+pub fn Results.add(edit self, id: Text?) fails Refusal { @order.add(@named(id)) }
+
+pub fn Results.drop(edit self, id: Text?) fails Refusal { @order.drop(@named(id)) }

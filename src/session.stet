@@ -46,6 +46,19 @@ fn Session.run(edit self, command: Command) -> Text fails Refusal {
       @results().previous()
       reply.browsed(@results())
     }
+    :quota(quota) => {
+      @results().set_quota(quota)
+      reply.order_changed(@results().order)
+    }
+    :add(id) => {
+      @results().add(id)
+      reply.order_changed(@results().order)
+    }
+    :drop(id) => {
+      @results().drop(id)
+      reply.order_changed(@results().order)
+    }
+    :order => reply.whole_order(@results())
   }
 }
 

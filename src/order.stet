@@ -1,0 +1,58 @@
+// A scanning order: the plates that a caller wants the archivist to scan.
+import ./catalog { PlateNumber }
+import ./refusal { Refusal }
+
+pub type Quota = Int where 1 <= it <= 1000
+
+pub type Order {
+  pub readonly quota: Quota = 10,
+  pub readonly plates: Set<PlateNumber> = Set(),
+  pub readonly dropped: Set<PlateNumber> = Set(),  // the plates that the server mustn't choose
+}
+  // An order never exceeds its quota.
+  claim @plates.size <= @quota
+
+pub fn Order.new() -> Order { Order {} }
+
+pub fn Order.room(self) -> Size { @quota - @plates.size }
+
+// The caller decides which plates go, so a quota that they don't fit is refused.
+pub fn Order.set_quota(edit self, quota: Quota) fails Refusal {
+  claim fails == (quota < old @plates.size)
+  claim identical(self, if fails { old self } else { Order { ..old self, quota } })
+
+  if quota < @plates.size { fail Refusal.over_quota }
+  @quota = quota
+}
+
+pub fn Order.add(edit self, plate: PlateNumber) fails Refusal {
+  claim fails == ((old @plates).has(plate) or old @plates.size == @quota)
+  claim if fails { identical(self, old self) }
+  claim every other: PlateNumber {
+    @plates.has(other) == ((old @plates).has(other) or (succeeds and other == plate))
+  }
+
+  if @plates.has(plate) { fail Refusal.already_ordered }
+  if @room() == 0 { fail Refusal.order_full }
+  @plates.add(plate)
+  @dropped.swap_remove(plate)
+}
+
+// The plate needn't be in the order, so that a caller can rule one out while browsing.
+pub fn Order.drop(edit self, plate: PlateNumber) {
+  claim @dropped.has(plate)
+  claim every other: PlateNumber {
+    @plates.has(other) == ((old @plates).has(other) and other != plate)
+  }
+
+  @plates.swap_remove(plate)
+  @dropped.add(plate)
+}
+
+pub fn Order.oldest_first(self) -> List<PlateNumber> {
+  // An order never repeats a plate.
+  claim every later in 1..result.size { result[later - 1] < result[later] }
+  claim result.size == @plates.size and every plate in result { @plates.has(plate) }
+
+  @plates.keys().sorted()
+}
