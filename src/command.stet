@@ -12,6 +12,7 @@ pub type Command =
   | quota(Quota)
   | add(id: Text?)
   | drop(id: Text?)
+  | fill
   | order
   | help
   | quit
@@ -28,6 +29,7 @@ table Verb | arguments: Str                  | purpose: Str {
   quota    | "count"                         | "set how many plates the order may have"
   add      | "[plate]"                       | "put a plate in the order"
   drop     | "[plate]"                       | "take a plate out of the order, and keep it out"
+  fill     | ""                              | "fill the order with plates that are spread across the years"
   order    | ""                              | "print the order, with where to look on each plate"
   help     | ""                              | "list the commands"
   quit     | ""                              | "end the call"
@@ -73,6 +75,7 @@ pub fn parse(line: [u8]) -> Command fails ParseError {
     (:add, [id]) => :add(id)
     (:drop, []) => :drop(none)
     (:drop, [id]) => :drop(id)
+    (:fill, []) => :fill
     (:order, []) => :order
     (:help, []) => :help
     (:quit, []) => :quit

@@ -250,6 +250,19 @@ test "an order outlasts a second search, but not a new target" with scenarios {
   })
 }
 
+test "the server fills an order, and replaces a plate that is dropped" with scenarios {
+  with_server(yearly_records(61), () => {
+    _ = send("a", "TARGET 180 0 0 0 12\nSEARCH\nQUOTA 4\n")
+    expect ask("FILL") == "P1900 P1920 P1940 P1960"
+    expect ask("FILL") == "P1900 P1920 P1940 P1960"
+    expect ask("DROP P1900") == ""
+    expect ask("FILL") == "P1901 P1920 P1940 P1960"
+
+    _ = send("a", "QUOTA 6\nADD P1900\nDROP P1901\nADD P1950\n")
+    expect ask("FILL") == "P1900 P1910 P1920 P1940 P1950 P1960"
+  })
+}
+
 // With `only: []` there are no faults, and just the order of the server's tasks changes.
 test "callers at the same time each get their own results and order" with scenarios {
   records = List.filled_by(3, at => record("P{at}", "1900-01-01", ra: F64(at * 90)))

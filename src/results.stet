@@ -1,5 +1,6 @@
 // What a search found for one target, the caller's place in it, and the order made from it.
 import ./catalog { Catalog, PlateNumber }
+import ./fill { Candidate }
 import ./order { Order, Quota }
 import ./plate { Plate, Point }
 import ./refusal { Refusal }
@@ -86,3 +87,9 @@ pub fn Results.set_quota(edit self, quota: Quota) fails Refusal { @order.set_quo
 pub fn Results.add(edit self, id: Text?) fails Refusal { @order.add(@named(id)) }
 
 pub fn Results.drop(edit self, id: Text?) fails Refusal { @order.drop(@named(id)) }
+
+pub fn Results.fill(edit self) {
+  candidates =
+    @found.map(number => Candidate { plate: number, year: @catalog.plates[number].date.year })
+  fill.fill(edit @order, candidates)
+}

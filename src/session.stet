@@ -58,6 +58,10 @@ fn Session.run(edit self, command: Command) -> Text fails Refusal {
       @results().drop(id)
       reply.order_changed(@results().order)
     }
+    :fill => {
+      @results().fill()
+      reply.whole_order(@results())
+    }
     :order => reply.whole_order(@results())
   }
 }
