@@ -263,6 +263,31 @@ test "the server fills an order, and replaces a plate that is dropped" with scen
   })
 }
 
+test "within a year the server prefers sound glass, then depth, then room" with scenarios {
+  chip = `,"cracks":[[{"x":101,"y":50}]]`
+  records = [
+    record("chipped", "1900-01-01", more: chip).replace(":15", ":18"),
+    record("edge", "1900-02-01", dec: 0.8).replace(":15", ":17"),
+    record("off-center", "1900-03-01", dec: 0.5),
+    record("centered", "1900-04-01"),
+    record("deep", "1900-05-01", dec: 0.6).replace(":15", ":16"),
+  ]
+  with_server(records, () => {
+    _ = send("a", "TARGET 180 0 0 0 12\nSEARCH\nQUOTA 1\n")
+    for id in ["deep", "centered", "off-center", "chipped", "edge"] {
+      expect ask("FILL") == id
+      expect ask("DROP {id}") == ""
+    }
+
+    expect ask("FILL") == ""
+    expect send("a", "LIST\n").lines().first_items(3) == [
+      "plate chipped 1900-01-01 x=100.00 y=50.00 limit=18 near_crack",
+      "plate edge 1900-02-01 x=100.00 y=2.00 limit=17 near_edge",
+      "plate off-center 1900-03-01 x=100.00 y=20.00 limit=15",
+    ]
+  })
+}
+
 // With `only: []` there are no faults, and just the order of the server's tasks changes.
 test "callers at the same time each get their own results and order" with scenarios {
   records = List.filled_by(3, at => record("P{at}", "1900-01-01", ra: F64(at * 90)))

@@ -55,10 +55,38 @@ pub fn Plate.shows(self, target: Target) -> Bool {
   target.magnitude <= @limiting_magnitude and @locate(target) is not none
 }
 
+// A plate that shows the target, and where to look on it.
+pub data Sighting { plate: read Plate, spot: Point }
+
 pub data Margins { left: F64, right: F64, bottom: F64, top: F64 }
 
-pub fn Plate.margins(self, spot: Point) -> Margins {
-  Margins { left: spot.x, right: @width_mm - spot.x, bottom: spot.y, top: @height_mm - spot.y }
+pub fn Sighting.margins(self) -> Margins {
+  Margins {
+    left: @spot.x,
+    right: @plate.width_mm - @spot.x,
+    bottom: @spot.y,
+    top: @plate.height_mm - @spot.y,
+  }
+}
+
+fn Sighting.distance_to_edge(self) -> F64 {
+  Margins { left, right, bottom, top } = @margins()
+  min(min(left, right), min(bottom, top))
+}
+
+// Any closer to an edge or a crack, and the star's image may be spoiled.
+const safe_distance_mm = 3.0
+
+pub fn Sighting.is_near_edge(self) -> Bool { @distance_to_edge() < safe_distance_mm }
+
+pub fn Sighting.is_near_crack(self) -> Bool {
+  @plate.cracks.any(crack => distance_to_crack(@spot, crack) < safe_distance_mm)
+}
+
+// Lower is better for a scan: sound glass around the star comes first, then a deeper plate, and
+// then more room around the star.
+pub fn Sighting.rank(self) -> (Bool, F64, F64) {
+  (@is_near_edge() or @is_near_crack(), -@plate.limiting_magnitude, -@distance_to_edge())
 }
 
 pub fn distance_to_crack(spot: Point, crack: Crack) -> F64 {

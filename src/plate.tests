@@ -50,6 +50,16 @@ test "a crack is measured at its nearest point" {
   expect distance_to_crack(vec2(3.0, 4.0), [vec2(0.0, 0.0)]) == 5.0
 }
 
+test "a star is near an edge or a crack when it's under 3 mm from it" {
+  chipped = Plate { ..plate_at(180.0, 0.0), cracks: [[vec2(9.0, 9.0)], [vec2(50.0, 50.0)]] }
+  (gap, is_close) = each((2.99, true), (3.0, false))
+  for spot in [vec2(gap, 50.0), vec2(200.0 - gap, 50.0), vec2(90.0, gap), vec2(90.0, 100.0 - gap)] {
+    expect Sighting { plate: chipped, spot }.is_near_edge() == is_close
+  }
+
+  expect Sighting { plate: chipped, spot: vec2(50.0, 50.0 + gap) }.is_near_crack() == is_close
+}
+
 // The model below is a navigator's spherical trigonometry, in radians. It has no vectors, and
 // shares nothing with the code.
 type Place { ra: F64, dec: F64 }

@@ -3,9 +3,9 @@
 import ./catalog { Catalog }
 import ./command { ParseError }
 import ./order { Order }
-import ./plate { Crack, Margins, Point }
+import ./plate { Crack, Margins, Point, Sighting }
 import ./refusal { Refusal }
-import ./results { Results, Sighting }
+import ./results { Results }
 import ./sky { Target }
 
 fn ok(summary: Str, lines: [Text] = []) -> Text {
@@ -58,7 +58,7 @@ pub fn browsed(results: Results) -> Text fails Refusal {
   sighting = results.sighting(results.found[position])
   Sighting { plate: glass, spot } = sighting
   star = sky.position_of(results.target.direction_on(glass.date))
-  Margins { left, right, bottom, top } = glass.margins(spot)
+  Margins { left, right, bottom, top } = sighting.margins()
   lines: List<Text> = [
     plate_line(sighting),
     "star {coordinates(star.ra, star.dec)}",
@@ -90,7 +90,11 @@ fn target_line(target: Target) -> Text {
 
 fn plate_line(sighting: Sighting) -> Text {
   Sighting { plate: glass, spot } = sighting
-  "plate {glass.id} {glass.date} x={mm(spot.x)} y={mm(spot.y)} limit={glass.limiting_magnitude}"
+  var line = "plate {glass.id} {glass.date} x={mm(spot.x)} y={mm(spot.y)}"
+  line.add(" limit={glass.limiting_magnitude}")
+  if sighting.is_near_edge() { line.add(" near_edge") }
+  if sighting.is_near_crack() { line.add(" near_crack") }
+  line
 }
 
 fn crack_line(spot: Point, crack: Crack) -> Text {

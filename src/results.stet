@@ -2,7 +2,7 @@
 import ./catalog { Catalog, PlateNumber }
 import ./fill { Candidate }
 import ./order { Order, Quota }
-import ./plate { Plate, Point }
+import ./plate { Sighting }
 import ./refusal { Refusal }
 import ./sky { Target }
 
@@ -32,9 +32,6 @@ pub fn search(catalog: Frozen<Catalog>, target: Target) -> Results {
 
   Results { catalog, target, found, order: Order.new() }
 }
-
-// A plate that was found, and where to look on it.
-pub data Sighting { plate: read Plate, spot: Point }
 
 pub fn Results.sighting(self, number: PlateNumber) -> Sighting {
   plate = @catalog.plates[number]
@@ -88,8 +85,9 @@ pub fn Results.add(edit self, id: Text?) fails Refusal { @order.add(@named(id)) 
 
 pub fn Results.drop(edit self, id: Text?) fails Refusal { @order.drop(@named(id)) }
 
-pub fn Results.fill(edit self) {
-  candidates =
-    @found.map(number => Candidate { plate: number, year: @catalog.plates[number].date.year })
-  fill.fill(edit @order, candidates)
+pub fn Results.fill(edit self) { fill.fill(edit @order, @best_first()) }
+
+fn Results.best_first(self) -> List<Candidate> {
+  ranked = @found.map(number => (@sighting(number).rank(), number)).sorted_by(entry => entry.0)
+  ranked.map(((_, number)) => Candidate { plate: number, year: @catalog.plates[number].date.year })
 }
