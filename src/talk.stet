@@ -1,18 +1,23 @@
 // Handles one connection: it reads each line, parses it, and sends the reply.
+import cores
 import net
 import server/listener
 import ./catalog { Catalog }
-import ./command
+import ./command { Command }
 import ./reply
 import ./session { Session }
 
 const max_line_size = 1024
 
-pub const options: listener.Options = listener.Options {
-  idle_timeout: 30m,  // A person may study a plate for a while between two commands.
-  read_timeout: 60s,
-  shutdown_timeout: 4s,
-  files_per_connection: 0,
+pub fn options(catalog: Catalog) -> listener.Options {
+  listener.Options {
+    idle_timeout: 30m,  // A person may study a plate for a while between two commands.
+    read_timeout: 60s,
+    shutdown_timeout: 4s,
+    files_per_connection: 0,
+    // The buffers and a full order's reply, and 8 bytes for each plate that a search may find.
+    memory_per_connection: (256 << 10) + 8 * catalog.plates.size,
+  }
 }
 
 pub fn handle_connection(edit connection: listener.Connection, catalog: Frozen<Catalog>) {
@@ -29,9 +34,27 @@ pub fn handle_connection(edit connection: listener.Connection, catalog: Frozen<C
       continue
     }
 
-    connection.send(session.answer(request))
+    if request is :search | :fill {
+      connection.flush()
+      connection.send(answer_on_helper_thread(edit session, request))
+    } else {
+      connection.send(session.answer(request))
+    }
+
     if request is :quit { return }
   }
+}
+
+// For the commands whose work grows with the catalog, so that they don't hold up other callers.
+fn answer_on_helper_thread(edit session: Session, request: Command) -> Text {
+  (changed, text) = cores.compute(() => {
+    var draft = copy session
+    answer = draft.answer(request)
+    (draft, answer)
+  }) else return reply.error("busy", "that was interrupted and changed nothing, so try again")
+
+  session = changed
+  text
 }
 
 // The listener calls this whenever a connection ends, unless handle_connection returned normally.

@@ -1,0 +1,94 @@
+#!/usr/bin/env python3
+"""Runs the built server on a catalog as large as any real archive's.
+
+Every plate covers the pole, over every year that a catalog may have, which is the most work that a
+search and a fill can be given.
+"""
+import json
+import os
+import socket
+import subprocess
+import time
+
+PLATES = 500_000
+PORT = int(os.environ["PORT"])
+
+
+class Caller:
+    def __init__(self):
+        self.socket = socket.create_connection(("127.0.0.1", PORT), timeout=60)
+        self.replies = self.socket.makefile()
+        assert f"{PLATES} plates" in self.read()[-1]
+
+    def send(self, text):
+        self.socket.sendall(text.encode() + b"\n")
+
+    def read(self):
+        lines = []
+        while not lines or not lines[-1].startswith(("OK", "ERR")):
+            line = self.replies.readline()
+            assert line, "the server hung up"
+            lines.append(line.rstrip("\n"))
+        return lines
+
+    def ask(self, line):
+        started = time.monotonic()
+        self.send(line)
+        reply = self.read()
+        print(f"{time.monotonic() - started:.3f} s  {line}: {reply[-1]}")
+        assert reply[-1].startswith("OK"), reply
+        return reply
+
+
+def plate(n):
+    return {
+        "id": f"P{n}",
+        "date": f"{1800 + n % 401}-{1 + n % 12:02}-{1 + n % 28:02}",
+        "ra": n * 7 % 360,
+        "dec": 90 - n % 97 / 100,
+        "width_mm": 250,
+        "height_mm": 200,
+        "arcsec_per_mm": 60,
+        "limiting_magnitude": 14 + n % 31 / 10,
+        "cracks": [[{"x": 0, "y": n % 200}, {"x": 250, "y": 100}]] if n % 10 == 0 else [],
+    }
+
+
+def check_one_caller():
+    caller = Caller()
+    caller.ask("TARGET 0 90 300 -400 12")
+    assert caller.ask("SEARCH")[-1].startswith(f"OK found {PLATES} plates")
+    assert len(caller.ask(f"LIST {PLATES // 20}")) == 21
+    caller.ask(f"BROWSE P{PLATES - 1}")
+    for quota in (400, 1000):
+        caller.ask(f"QUOTA {quota}")
+        plates = [line.split() for line in caller.ask("FILL")[1:-1]]
+        assert len({words[1] for words in plates}) == len(plates) == quota
+        assert len({words[2][:4] for words in plates}) == min(quota, 401)
+
+
+def check_a_busy_caller_holds_up_nobody():
+    busy, other = Caller(), Caller()
+    busy.send("\n".join(["TARGET 0 90 300 -400 12", "SEARCH", "FILL"] * 5))
+    started = time.monotonic()
+    time.sleep(0.1)
+    other.ask("HELP")
+    waited = time.monotonic() - started - 0.1
+    for _ in range(15):
+        assert busy.read()[-1].startswith("OK")
+    assert waited < (time.monotonic() - started) / 4
+
+
+with open("plates.json", "w") as file:
+    file.write("[" + ",\n".join(json.dumps(plate(n)) for n in range(PLATES)) + "]")
+
+arguments = ["--listen", f"127.0.0.1:{PORT}", "--catalog", "plates.json"]
+server = subprocess.Popen([os.environ["PROGRAM"], *arguments], stdout=subprocess.PIPE)
+try:
+    assert server.stdout.readline().startswith(b"listening on")
+    check_one_caller()
+    check_a_busy_caller_holds_up_nobody()
+    server.terminate()
+    assert server.wait(timeout=20) == 0
+finally:
+    server.kill()
