@@ -36,8 +36,8 @@ table Verb | arguments: Str                  | purpose: Str {
 }
 
 pub table Argument | meaning: Str {
-  ra               | "right ascension, from 0 to 360 degrees"
-  dec              | "declination, from -90 to 90 degrees"
+  ra               | "right ascension, from 0 to 360 degrees, or in hours as 17:57:48.5"
+  dec              | "declination, from -90 to 90 degrees, which may be written as +04:41:36"
   pmra             | "drift to the east, with cos(dec) in it, from -100000 to 100000 mas a year"
   pmdec            | "drift to the north, from -100000 to 100000 mas a year"
   mag              | "the expected magnitude, from -30 to 30"
@@ -89,8 +89,16 @@ fn parse_target(words: [Str]) -> Target fails ParseError {
   require words.size >= 5
 
   Target {
-    ra: value(:ra, words[0].to_float(), number => RightAscension.of(number)),
-    dec: value(:dec, words[1].to_float(), number => Declination.of(number)),
+    ra: value(
+      :ra,
+      parse_angle(words[0], degrees_per_unit: 15.0),
+      number => RightAscension.of(number),
+    ),
+    dec: value(
+      :dec,
+      parse_angle(words[1], degrees_per_unit: 1.0),
+      number => Declination.of(number),
+    ),
     east_drift: value(:pmra, words[2].to_float(), number => Drift.of(number)),
     north_drift: value(:pmdec, words[3].to_float(), number => Drift.of(number)),
     magnitude: value(:mag, words[4].to_float(), number => Magnitude.of(number)),
@@ -100,4 +108,19 @@ fn parse_target(words: [Str]) -> Target fails ParseError {
 
 fn value(argument: Argument, number: F64?, in_range: fn(F64) -> F64?) -> F64 fails ParseError {
   in_range(number else fail ParseError.bad_value(argument)) else fail ParseError.bad_value(argument)
+}
+
+// Reads decimal degrees, or units:minutes:seconds.
+fn parse_angle(word: Str, degrees_per_unit: F64) -> F64? {
+  if not word.has(':') { return word.to_float() }
+
+  // The sign is for the whole angle, since -00:30:00 would lose it if it were read with the units.
+  unsigned = word.strip_prefix("-") else word.trim_prefix("+")
+  [units, minutes, seconds] = unsigned.split(':').list() else return none
+  whole_minutes = try minutes.to_u64()
+  exact_seconds = try seconds.to_float()
+  if whole_minutes >= 60 or not seconds[0].is_digit() or exact_seconds >= 60.0 { return none }
+
+  angle = F64(try units.to_u64()) + F64(whole_minutes) / 60.0 + exact_seconds / 3600.0
+  if word.starts_with("-") { -angle * degrees_per_unit } else { angle * degrees_per_unit }
 }

@@ -32,3 +32,24 @@ test "each of a target's numbers has a range" {
   words[at] = each(outside[0], outside[1], "nan", "inf", "1e999", "north")
   expect parse("TARGET {words.join(" ")}") fails :bad_value(argument)
 }
+
+test "a position may be in hours, minutes and seconds" {
+  expect parse("TARGET 18:30:00 +04:07:30.0 0 0 9") == parse("TARGET 277.5 4.125 0 0 9")
+  expect parse("TARGET 24:00:00 -00:30:00 0 0 9") == parse("TARGET 360 -0.5 0 0 9")
+  expect parse("TARGET {each("24:00:01", "-01:00:00")} 0 0 0 9") fails :bad_value(:ra)
+
+  bad = each(
+    "90:00:01",
+    "1:60:00",
+    "1:00:60",
+    "1:00:-5",
+    "1:-5:00",
+    "-+1:00:00",
+    "1:30",
+    "1:2:3:4",
+    "1:2:",
+    "::",
+    "1:2:nan",
+  )
+  expect parse("TARGET 0 {bad} 0 0 9") fails :bad_value(:dec)
+}
