@@ -12,8 +12,18 @@ pub data Candidate { plate: PlateNumber, year: Int }
 
 type Turn { candidate: Candidate, round: Int }
 
+spec fn has_year(order: Order, candidates: [Candidate], year: Int) -> Bool {
+  any candidate in candidates { candidate.year == year and order.plates.has(candidate.plate) }
+}
+
 // Within a year, the plates that come first in `candidates` are preferred.
 pub fn fill(edit order: Order, candidates: [Candidate]) {
+  proved require every a in candidates {
+    every b in candidates {
+      if a.plate == b.plate { a == b }
+    }
+  }
+
   // It keeps what the caller decided.
   claim order.quota == old order.quota
   claim every plate in old order.plates { order.plates.has(plate) }
@@ -28,6 +38,21 @@ pub fn fill(edit order: Order, candidates: [Candidate]) {
     order.plates.has(candidate.plate) or (old order.dropped).has(candidate.plate)
   }
 
+  // It only gives a year a second plate if every year that could have one does.
+  claim every chosen in candidates {
+    every twin in candidates {
+      if twin.year == chosen.year
+          and twin.plate != chosen.plate
+          and order.plates.has(twin.plate)
+          and order.plates.has(chosen.plate)
+          and not (old order.plates).has(chosen.plate) {
+        every other in candidates {
+          (old order.dropped).has(other.plate) or has_year(order, candidates, other.year)
+        }
+      }
+    }
+  }
+
   turns = queue(order, candidates)
   for at, turn in turns {
     invariant order.quota == old order.quota
@@ -40,6 +65,18 @@ pub fn fill(edit order: Order, candidates: [Candidate]) {
     if order.room() == 0 { break }
     order.add(turn.candidate.plate) catch _ { panic("a spare plate is in the queue once") }
   }
+}
+
+spec fn has_one_turn_a_round(turns: [Turn]) -> Bool {
+  every a in turns {
+    every b in turns {
+      if a.candidate.year == b.candidate.year and a.round == b.round { a == b }
+    }
+  }
+}
+
+spec fn has_first_turn(turns: [Turn], year: Int) -> Bool {
+  any turn in turns { turn.candidate.year == year and turn.round == 0 }
 }
 
 fn is_spare(order: Order, plate: PlateNumber) -> Bool {
@@ -58,27 +95,96 @@ fn queue(order: Order, candidates: [Candidate]) -> List<Turn> {
     }
   }
 
+  // Round 0 comes first, and has one turn for each year that has no plate yet.
+  claim every later in 0..result.size {
+    every earlier in 0..later { result[earlier].round <= result[later].round }
+  }
+
+  claim every turn in result {
+    turn.round >= if has_year(order, candidates, turn.candidate.year) { 1 } else { 0 }
+  }
+
+  claim has_one_turn_a_round(result)
+  claim every candidate in candidates {
+    if is_spare(order, candidate.plate) {
+      has_year(order, candidates, candidate.year) or has_first_turn(result, candidate.year)
+    }
+  }
+
   ordered = count_by_year(candidates.filter(candidate => order.plates.has(candidate.plate)))
   spare = candidates.filter(candidate => is_spare(order, candidate.plate))
-  turns = deal(spare, ordered).sorted_by(turn => turn.round)
+  var turns = deal(spare, ordered)
+  spec dealt = turns
+  prove every year: Int {
+    if ordered.has(year) { has_year(order, candidates, year) }
+  }
+
+  prove every candidate in candidates {
+    if is_spare(order, candidate.plate) { spare.has(candidate) }
+  }
+
+  turns.sort_by(turn => turn.round)
+  prove every turn in dealt { turns.has(turn) }
   favored = favored_years(turns, ordered, order.room())
-  turns.sorted_by(turn => (turn.round, not favored.has(turn.candidate.year)))
+  turns.sort_by(turn => (turn.round, not favored.has(turn.candidate.year)))
+  prove every turn in dealt { turns.has(turn) }
+  prove every candidate in spare {
+    if has_first_turn(dealt, candidate.year) { has_first_turn(turns, candidate.year) }
+  }
+
+  turns
 }
 
 fn count_by_year(candidates: [Candidate]) -> Map<Int, Int> {
+  claim every year: Int {
+    result.has(year) == any candidate in candidates { candidate.year == year }
+  }
+
+  claim every _, count in result { count >= 1 }
+
   var counts = Map<Int, Int>()
-  for candidate in candidates { counts.increment(candidate.year) }
+  for at, candidate in candidates {
+    invariant every year: Int {
+      counts.has(year) == any done in candidates[..at] { done.year == year }
+    }
+
+    invariant every _, count in counts { count >= 1 }
+
+    counts.increment(candidate.year)
+  }
+
   counts
 }
 
 // Gives each spare plate its round. `ordered` has how many plates each year has already.
 fn deal(spare: [Candidate], ordered: Map<Int, Int>) -> List<Turn> {
   claim result.size == spare.size and every at, turn in result { turn.candidate == spare[at] }
+  claim every turn in result { turn.round >= (ordered.get(turn.candidate.year) else 0) }
+  claim has_one_turn_a_round(result)
+  claim every candidate in spare {
+    ordered.has(candidate.year) or has_first_turn(result, candidate.year)
+  }
 
   var turns = List<Turn>(), next_round = copy ordered
-  for candidate in spare {
-    turns.push(Turn { candidate, round: next_round.get(candidate.year) else 0 })
-    next_round.increment(candidate.year)
+  for at, candidate in spare {
+    invariant turns.size == at and every done, turn in turns { turn.candidate == spare[done] }
+    invariant every year: Int { (next_round.get(year) else 0) >= (ordered.get(year) else 0) }
+    invariant every turn in turns {
+      (ordered.get(turn.candidate.year) else 0)
+        <= turn.round
+        < (next_round.get(turn.candidate.year) else 0)
+    }
+
+    invariant has_one_turn_a_round(turns)
+    invariant every year: Int {
+      if next_round.has(year) { ordered.has(year) or has_first_turn(turns, year) }
+    }
+
+    invariant every done in spare[..at] { next_round.has(done.year) }
+
+    round = next_round.get(candidate.year) else 0
+    turns.push(Turn { candidate, round })
+    next_round[candidate.year] = round + 1
   }
 
   turns

@@ -88,6 +88,15 @@ pub fn Results.drop(edit self, id: Text?) fails Refusal { @order.drop(@named(id)
 pub fn Results.fill(edit self) { fill.fill(edit @order, @best_first()) }
 
 fn Results.best_first(self) -> List<Candidate> {
+  // Every plate that was found is offered, under its own year.
+  claim every number in @found {
+    any candidate in result { candidate.plate == number }
+  }
+
+  claim every candidate in result {
+    @found.has(candidate.plate) and candidate.year == @catalog.plates[candidate.plate].date.year
+  }
+
   ranked = @found.map(number => (@sighting(number).rank(), number)).sorted_by(entry => entry.0)
   ranked.map(((_, number)) => Candidate { plate: number, year: @catalog.plates[number].date.year })
 }
