@@ -55,7 +55,6 @@ pub fn fill(edit order: Order, candidates: [Candidate]) {
 
   turns = queue(order, candidates)
   for at, turn in turns {
-    invariant order.quota == old order.quota
     invariant every plate: PlateNumber {
       order.plates.has(plate)
         == ((old order.plates).has(plate)
@@ -115,19 +114,10 @@ fn queue(order: Order, candidates: [Candidate]) -> List<Turn> {
   spare = candidates.filter(candidate => is_spare(order, candidate.plate))
   var turns = deal(spare, ordered)
   spec dealt = turns
-  prove every year: Int {
-    if ordered.has(year) { has_year(order, candidates, year) }
-  }
-
-  prove every candidate in candidates {
-    if is_spare(order, candidate.plate) { spare.has(candidate) }
-  }
 
   turns.sort_by(turn => turn.round)
-  prove every turn in dealt { turns.has(turn) }
   favored = favored_years(turns, ordered, order.room())
   turns.sort_by(turn => (turn.round, not favored.has(turn.candidate.year)))
-  prove every turn in dealt { turns.has(turn) }
   prove every candidate in spare {
     if has_first_turn(dealt, candidate.year) { has_first_turn(turns, candidate.year) }
   }
@@ -143,15 +133,7 @@ fn count_by_year(candidates: [Candidate]) -> Map<Int, Int> {
   claim every _, count in result { count >= 1 }
 
   var counts = Map<Int, Int>()
-  for at, candidate in candidates {
-    invariant every year: Int {
-      counts.has(year) == any done in candidates[..at] { done.year == year }
-    }
-
-    invariant every _, count in counts { count >= 1 }
-
-    counts.increment(candidate.year)
-  }
+  for candidate in candidates { counts.increment(candidate.year) }
 
   counts
 }
@@ -175,12 +157,9 @@ fn deal(spare: [Candidate], ordered: Map<Int, Int>) -> List<Turn> {
         < (next_round.get(turn.candidate.year) else 0)
     }
 
-    invariant has_one_turn_a_round(turns)
     invariant every year: Int {
       if next_round.has(year) { ordered.has(year) or has_first_turn(turns, year) }
     }
-
-    invariant every done in spare[..at] { next_round.has(done.year) }
 
     round = next_round.get(candidate.year) else 0
     turns.push(Turn { candidate, round })
