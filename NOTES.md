@@ -25,3 +25,25 @@
    dropped, and leaves no place empty that a plate could take.
 6. The server never gives a year a second plate while a year with a usable plate has none.
 7. Nothing that another caller sends changes my results or my order.
+
+## Other rules
+- A star that is exactly on a plate's edge is covered, and one exactly at its limiting magnitude is
+  shown. Magnitudes are compared as given, with no correction for the emulsion's color.
+- A plate is taken to be exposed at noon UTC on its date. Plates of one date are listed by id.
+- Every accepted `TARGET` clears the results, the order and the dropped plates, and puts the quota
+  back to 10, even if it names the same star. A refused command changes nothing.
+- A second `SEARCH` for the same target keeps the order and the place in browsing.
+- `FILL` gives each calendar year one plate, then each a second, and so on. Where there's no room for
+  every year, it picks those that span the longest time, and then have the most even gaps, counting
+  the plates already in the order. With one place in an empty order, it picks the oldest year.
+- Within a year, `FILL` prefers a plate with no mark, then a deeper one, then the one where the star
+  is farthest from an edge, and then the oldest. It takes a marked plate before it skips a year's turn.
+- `DROP` works on any found plate, in the order or not. `ADD` undoes it.
+- A `QUOTA` below the number of plates in the order is refused.
+- Browsing stops at each end of the list, and lists a plate's cracks from nearest to farthest.
+- At a pole, the right ascension that's given says which way north and east are, for a drift and for
+  a plate's rotation.
+- Commands may be in either case, but a plate's id has to match exactly.
+- An unknown command doesn't end the call. A line of over 1,024 bytes does, and so do 30 minutes of
+  silence, or a minute of it in the middle of a line.
+- Anyone who can reach the port may search. The ranges of a target's numbers are in `HELP`.

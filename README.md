@@ -1,6 +1,98 @@
 # Old Sky Plate Finder
 
-A TCP server that finds which glass plates in an archive covered a moving star.
+A TCP server for an archive of glass photographs of the sky. Give it a star's position, drift and
+brightness, and it finds the plates that showed the star, each on its own date. It says where to look
+on each one, and builds a scanning order that is spread across the years.
 
     stet build
-    tmp/main --listen 127.0.0.1:7070 --catalog plates.json
+    tmp/main --listen 127.0.0.1:7070 --catalog sample/plates.json
+
+## A call
+
+Connect with any line client, such as `nc 127.0.0.1 7070`, and type the lines that are marked `>`,
+without the mark. This call looks for Barnard's Star among the sample's plates, which are invented.
+
+```dialogue
+OK Old Sky Plate Finder, 17 plates. Send HELP for the commands
+> TARGET 17:57:48.5 +04:41:36 -802 10362 9.5
+target ra=269.452083 dec=4.693333 pmra=-802 pmdec=10362 mag=9.5 epoch=2000
+OK target set
+> SEARCH
+OK found 11 plates, 1894-08-24 to 1987-07-19
+> BROWSE B-1180
+plate B-1180 1904-06-11 x=81.98 y=145.48 limit=14 near_crack
+star ra=269.473434 dec=4.418292
+edges left=81.98 right=121.02 bottom=145.48 top=108.52
+crack distance=1.01 path=0.00,140.00;82.00,146.50;203.00,171.00
+OK plate 2 of 11
+> DROP
+OK order has 0 of 10 plates
+> QUOTA 4
+OK order has 0 of 4 plates
+> FILL
+target ra=269.452083 dec=4.693333 pmra=-802 pmdec=10362 mag=9.5 epoch=2000
+plate B-0412 1894-08-24 x=112.02 y=114.74 limit=13.5
+plate R-0310 1919-06-18 x=63.47 y=55.15 limit=15
+plate R-1422 1950-07-08 x=65.96 y=87.32 limit=16
+plate S-2208 1987-07-19 x=207.15 y=159.63 limit=21
+OK order has 4 of 4 plates
+> QUIT
+OK goodbye
+```
+
+| Command | What it does |
+|-|-|
+| `TARGET ra dec pmra pmdec mag [epoch]` | Sets the star, and clears the earlier results and order |
+| `SEARCH` | Finds the plates that covered the star and were sensitive enough |
+| `LIST [page]` | Lists them, oldest first, 20 to a page |
+| `BROWSE [plate]`, `NEXT`, `PREV` | Shows one, with the star's distance from each edge and crack |
+| `QUOTA count` | Sets how many plates the order may have, from 1 to 1000. It starts at 10 |
+| `ADD [plate]`, `DROP [plate]` | Puts a plate in the order, or keeps it out. The default is the one being browsed |
+| `FILL` | Fills the rest of the order, spread across the years, and prints it |
+| `ORDER` | Prints the order. The server doesn't save it, so pass this to the archivist |
+| `HELP`, `QUIT` | |
+
+`ra` and `dec` are ICRS (J2000), in degrees or as `h:m:s` and `d:m:s`, at the year `epoch` (2000 if
+left out). The drifts are in milliarcseconds a year, and `pmra` has cos(dec) in it, as Gaia's does.
+Every reply ends with a line that begins `OK` or `ERR code`.
+
+**Where to look.** `x` and `y` are millimeters from the plate's left and bottom edges, with the plate
+held so that the sky isn't mirrored: if north is up, east is to the left. `near_edge` and
+`near_crack` mark a star that is less than 3 mm from one.
+
+## The catalog
+
+It's a JSON list of plates, like [sample/plates.json](sample/plates.json), and is read at the start.
+The server won't start on a bad record or a repeated id, and says which.
+
+| Field | Meaning |
+|-|-|
+| `id` | 1 to 64 ASCII characters, with no spaces |
+| `date` | The date of the exposure, as `1904-06-11`, in the years 1800 to 2200 |
+| `ra`, `dec` | The plate's center, in ICRS degrees |
+| `width_mm`, `height_mm`, `arcsec_per_mm` | Its size and scale |
+| `limiting_magnitude` | The faintest star that it shows |
+| `rotation` | Optional. Which way its top faces, in degrees from north through east |
+| `cracks` | Optional. Each is a list of `{"x": …, "y": …}` points on the glass. One point is a chip |
+
+## What's proved, and what's tested
+
+Proved, for every command that gets an answer:
+- An order never has a plate twice or more plates than its quota, and only has plates that were
+  found for its target.
+- A new target leaves no results, and its search begins with an empty order.
+- A search keeps exactly the plates that pass the test of coverage and sensitivity, each once. That
+  test's geometry is only tested.
+- `FILL` keeps the plates that you added, chooses none that you dropped, and leaves no place empty
+  that a plate could take. It gives no year a second plate while a year with a usable plate has none.
+
+Only tested:
+- The star's motion and its spot on the glass, against separate spherical trigonometry, including at
+  the poles and across 0h. The distances to edges and cracks, on cases worked by hand.
+- That the chosen years are as evenly spaced as they can be, against trying every choice, and which
+  plate is preferred within a year.
+- Reading commands and the catalog, the text of replies, and that callers don't affect each other.
+- Size: with 500,000 plates that all show the star, a search takes about 0.1 s and a fill 0.4 s.
+
+Ranges of numbers are checked as they come in. Arithmetic and indexes are checked at run time where
+they aren't proved safe, and a failure there would end only that call.

@@ -303,3 +303,19 @@ test "callers at the same time each get their own results and order" with scenar
     }
   })
 }
+
+const readme: Str = embed "../README.md"
+const sample_catalog: [u8] = embed "../sample/plates.json"
+
+test "the call in README.md goes as it's written" with scenarios {
+  dialogue = (readme.cut_text("```dialogue\n").1 else panic("there's no call")).cut_text("```").0
+  scenarios.run(main, settings: arguments, files: [("plates.json", sample_catalog)], () => {
+    var transcript = send("a", "")
+    for line in dialogue.lines() {
+      typed = line.strip_prefix("> ") else continue
+      transcript += "{line}\n{send("a", "{typed}\n")}"
+    }
+
+    expect transcript == dialogue
+  })
+}
