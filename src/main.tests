@@ -58,6 +58,15 @@ test "a caller may be silent for half an hour" with scenarios {
   })
 }
 
+test "a line that stops halfway is given a minute" with scenarios {
+  with_server([], () => {
+    call("a")
+    expect send("a", "HEL") == ""
+    wait(60s)
+    expect send("a", "") == "ERR idle the call was silent for too long\n"
+  })
+}
+
 test "a shutdown doesn't wait for an idle caller" with scenarios {
   with_server([], () => {
     call("a")

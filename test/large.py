@@ -6,6 +6,7 @@ search and a fill can be given.
 """
 import json
 import os
+import select
 import socket
 import subprocess
 import time
@@ -69,14 +70,16 @@ def check_one_caller():
 
 def check_a_busy_caller_holds_up_nobody():
     busy, other = Caller(), Caller()
-    busy.send("\n".join(["TARGET 0 90 300 -400 12", "SEARCH", "FILL"] * 5))
-    started = time.monotonic()
-    time.sleep(0.1)
-    other.ask("HELP")
-    waited = time.monotonic() - started - 0.1
-    for _ in range(15):
-        assert busy.read()[-1].startswith("OK")
-    assert waited < (time.monotonic() - started) / 4
+    busy.ask("TARGET 0 90 300 -400 12")
+    busy.ask("SEARCH")
+    busy.send("FILL")
+    answered = 0
+    while not select.select([busy.socket], [], [], 0)[0]:
+        other.send("HELP")
+        other.read()
+        answered += 1
+    assert busy.read()[-1] == "OK order has 10 of 10 plates"
+    assert answered > 10, f"only {answered} commands were answered during the fill"
 
 
 with open("plates.json", "w") as file:
