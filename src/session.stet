@@ -13,9 +13,20 @@ pub type Session { catalog: Frozen<Catalog>, stage: Stage = :no_target }
 
 pub fn Session.new(catalog: Frozen<Catalog>) -> Session { Session { catalog } }
 
+spec fn Stage.current_target(self) -> Target? {
+  match self {
+    :no_target => none
+    :targeted(target) => target
+    :searched(found) => found.target
+  }
+}
+
 pub fn Session.answer(edit self, command: Command) -> Text {
   // A new target clears the earlier results.
   claim if command is :target(given) { @stage is :targeted(target) and identical(target, given) }
+
+  // Nothing else changes the target, so results are always for the last one that was set.
+  claim command is :target(_) or identical(@stage.current_target(), (old @stage).current_target())
 
   @run(command) catch refusal { reply.refused(refusal) }
 }
