@@ -172,6 +172,20 @@ test "the pages list each plate once, oldest first" with scenarios {
   })
 }
 
+test "plates of one date are listed by id, however the catalog has them" with scenarios {
+  records = [
+    record("B2", "1900-01-01"),
+    record("a1", "1900-01-01"),
+    record("A0", "1900-01-02"),
+    record("B10", "1900-01-01"),
+    record("Z9", "1899-12-31"),
+  ]
+  with_server(each(records, records.reversed()), () => {
+    _ = send("a", "TARGET 180 0 0 0 12\nSEARCH\n")
+    for line in ["LIST", "FILL"] { expect ask(line) == "Z9 B10 B2 a1 A0" }
+  })
+}
+
 test "browsing shows the edges, and the cracks from nearest to farthest" with scenarios {
   cracks = `,"cracks":[[{"x":0,"y":0}],[{"x":80,"y":0},{"x":80,"y":90},{"x":95,"y":100}]]`
   records = [record("cracked", "1900-01-01", more: cracks), record("whole", "2000-01-01")]
