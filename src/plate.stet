@@ -43,15 +43,29 @@ fn is_on_glass(point: Point, width_mm: F64, height_mm: F64) -> Bool {
 pub fn Plate.locate(self, target: Target) -> Point? {
   claim if result is some(spot) { 0.0 <= spot.x <= @width_mm and 0.0 <= spot.y <= @height_mm }
 
+  // The edges are part of the glass.
+  claim identical(result, match @image_of(target) {
+    some(spot) if 0.0 <= spot.x <= @width_mm and 0.0 <= spot.y <= @height_mm => spot
+    else => none
+  })
+
+  spot = try @image_of(target)
+  if is_on_glass(spot, @width_mm, @height_mm) { spot } else { none }
+}
+
+// Where the target would have been on a plate with no edges, or none if it was behind the camera.
+fn Plate.image_of(self, target: Target) -> Point? {
   offset = try sky.project(target.direction_on(@date), Position { ra: @ra, dec: @dec })
   (sin, cos) = (@rotation.to_radians().sin(), @rotation.to_radians().cos())
   leftward = (offset.x * cos - offset.y * sin) / @arcsec_per_mm
   upward = (offset.x * sin + offset.y * cos) / @arcsec_per_mm
-  spot = vec2(@width_mm / 2.0 - leftward, @height_mm / 2.0 + upward)
-  if is_on_glass(spot, @width_mm, @height_mm) { spot } else { none }
+  vec2(@width_mm / 2.0 - leftward, @height_mm / 2.0 + upward)
 }
 
 pub fn Plate.shows(self, target: Target) -> Bool {
+  // A star that is exactly at the limit is shown, and a fainter one isn't.
+  claim result == (@locate(target) is not none and not (target.magnitude > @limiting_magnitude))
+
   target.magnitude <= @limiting_magnitude and @locate(target) is not none
 }
 

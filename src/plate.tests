@@ -1,6 +1,6 @@
 import random
 import time
-import ./helpers { is_near, plate_at, star }
+import ./helpers { date, is_near, plate_at, star }
 
 fn is_at(spot: Point?, x: F64, y: F64) -> Bool {
   spot is some(point) and is_near(point.x, x, 0.01) and is_near(point.y, y, 0.01)
@@ -34,6 +34,29 @@ test "a plate reaches across 0h and over a pole" {
 
 test "a plate doesn't cover the opposite side of the sky" {
   expect plate_at(180.0, 30.0).locate(star(0.0, -30.0)) is none
+}
+
+test "a star that is exactly on an edge or a corner is covered, and one just past it isn't" {
+  target = star(each(179.5, 180.5), each(-0.25, 0.25))
+  offset = sky.project(target.direction_on(date("1900-01-01")), Position { ra: 180.0, dec: 0.0 })
+    else panic("the star is in front of the camera")
+
+  // Cut the glass so that the star is on its side, on its top or bottom, or on both.
+  (on_side, on_end) = each((true, false), (false, true), (true, true))
+  glass = Plate {
+    ..plate_at(180.0, 0.0),
+    width_mm: if on_side { 2.0 * offset.x.abs() / 60.0 } else { 200.0 },
+    height_mm: if on_end { 2.0 * offset.y.abs() / 60.0 } else { 100.0 },
+  }
+
+  expect glass.shows(target)
+  spot = glass.locate(target) else panic("a plate covers what it shows")
+  expect (spot.x == if target.ra > 180.0 { 0.0 } else { glass.width_mm }) == on_side
+  expect (spot.y == if target.dec < 0.0 { 0.0 } else { glass.height_mm }) == on_end
+  expect Sighting { plate: glass, spot }.is_near_edge()
+
+  expect Plate { ..glass, width_mm: glass.width_mm - 1e-12 }.shows(target) == not on_side
+  expect Plate { ..glass, height_mm: glass.height_mm - 1e-12 }.shows(target) == not on_end
 }
 
 test "a plate shows stars down to its limit" {
