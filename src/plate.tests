@@ -73,6 +73,34 @@ test "a crack is measured at its nearest point" {
   expect distance_to_crack(vec2(3.0, 4.0), [vec2(0.0, 0.0)]) == 5.0
 }
 
+// Closes in on the nearest point by walking along the line, so it shares no formula with the code.
+fn searched_distance(spot: Point, start: Point, end: Point) -> F64 {
+  var near = start, far = end
+  for _ in 0..80 {
+    third = (far - near).scale(1.0 / 3.0)
+    if (near + third - spot).length() < (far - third - spot).length() {
+      far = far - third
+    } else {
+      near = near + third
+    }
+  }
+
+  (near - spot).length()
+}
+
+type Corners = List<(u8, u8)> where 1 <= it.size <= 6
+
+test "a crack's distance agrees with a search along it" (corners: Corners, x: u8, y: u8) {
+  // Small numbers are drawn most often, so many segments are under a millimeter long.
+  crack: Crack = corners.map(((across, up)) => vec2(F64(across), F64(up)).scale(0.3))
+  spot = vec2(F64(x), F64(y)).scale(0.3)
+  distances = List.filled_by(crack.size, end => {
+    searched_distance(spot, crack[max(end - 1, 0)], crack[end])
+  })
+
+  expect distances.min() is some(least) and is_near(distance_to_crack(spot, crack), least)
+}
+
 test "a star is near an edge or a crack when it's under 3 mm from it" {
   chipped = Plate { ..plate_at(180.0, 0.0), cracks: [[vec2(9.0, 9.0)], [vec2(50.0, 50.0)]] }
   (gap, is_close) = each((2.99, true), (3.0, false))
