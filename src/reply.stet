@@ -6,9 +6,21 @@ import ./order { Order }
 import ./plate { Crack, Margins, Point, Sighting }
 import ./refusal { Refusal }
 import ./results { Results }
+import ./rules
 import ./sky { Target }
 
+pub spec fn is_error(reply: [u8]) -> Bool {
+  opaque
+  reply.starts_with("ERR")
+}
+
 fn ok(summary: Str, lines: [Text] = []) -> Text {
+  claim if lines.first() is some(first) {
+    is_error(result) == is_error(first)
+  } else {
+    not is_error(result)
+  }
+
   "{lines.map(line => "{line}\n").join("")}OK {summary}\n"
 }
 
@@ -24,10 +36,16 @@ pub fn greeting(catalog: Catalog) -> Text {
 }
 
 pub fn help() -> Text {
+  claim not is_error(result)
+
   ok("end of help", command.help_lines().map(line => "help {line}"))
 }
 
-pub fn goodbye() -> Text { ok("goodbye") }
+pub fn goodbye() -> Text {
+  claim not is_error(result)
+
+  ok("goodbye")
+}
 
 pub fn not_understood(problem: ParseError) -> Text {
   match problem {
@@ -37,11 +55,21 @@ pub fn not_understood(problem: ParseError) -> Text {
   }
 }
 
-pub fn refused(refusal: Refusal) -> Text { error(refusal.name, refusal.explanation) }
+pub fn refused(refusal: Refusal) -> Text {
+  claim is_error(result)
 
-pub fn target_set(target: Target) -> Text { ok("target set", [target_line(target)]) }
+  error(refusal.name, refusal.explanation)
+}
+
+pub fn target_set(target: Target) -> Text {
+  claim not is_error(result)
+
+  ok("target set", [target_line(target)])
+}
 
 pub fn searched(results: Results) -> Text {
+  claim not is_error(result)
+
   summary = "found {plate_count(results.found.size)}"
   first = results.catalog.plates[results.found.first() else return ok(summary)]
   last = results.catalog.plates[results.found[results.found.size - 1]]
@@ -49,11 +77,21 @@ pub fn searched(results: Results) -> Text {
 }
 
 pub fn page(results: Results, page: Int) -> Text fails Refusal {
+  claim match rules.refusal(results, :list(page)) {
+    some(reason) => fails reason
+    none => succeeds
+  }
+
+  claim if succeeds { not is_error(result) }
+
   lines = results.page(page).map(number => plate_line(results.sighting(number)))
   ok("page {page} of {results.page_count()}", lines)
 }
 
 pub fn browsed(results: Results) -> Text fails Refusal {
+  claim fails == (results.cursor is none)
+  claim if succeeds { not is_error(result) }
+
   position = results.position()
   sighting = results.sighting(results.found[position])
   Sighting { plate: glass, spot } = sighting
@@ -71,10 +109,16 @@ pub fn browsed(results: Results) -> Text fails Refusal {
   )
 }
 
-pub fn order_changed(order: Order) -> Text { ok(order_summary(order)) }
+pub fn order_changed(order: Order) -> Text {
+  claim not is_error(result)
+
+  ok(order_summary(order))
+}
 
 // It names the target, so that it can be passed to the archivist as it is.
 pub fn whole_order(results: Results) -> Text {
+  claim not is_error(result)
+
   plates = results.order.oldest_first().map(number => plate_line(results.sighting(number)))
   ok(order_summary(results.order), [target_line(results.target)] + plates)
 }

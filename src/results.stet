@@ -4,6 +4,7 @@ import ./fill { Candidate }
 import ./order { Order, Quota }
 import ./plate { Sighting }
 import ./refusal { Refusal }
+import ./rules
 import ./sky { Target }
 
 pub type Results {
@@ -11,7 +12,7 @@ pub type Results {
   pub readonly target: Target,
   pub readonly found: List<PlateNumber>,
   pub readonly order: Order,
-  cursor: Size? = none,  // the position in `found` of the plate that is being browsed
+  pub readonly cursor: Size? = none,  // the position in `found` of the plate that is being browsed
 }
   // These are exactly the plates that show the target, each once, in the catalog's order.
   claim every number in @found { number < @catalog.plates.size }
@@ -60,12 +61,34 @@ pub fn Results.position(self) -> Size fails Refusal { @cursor else fail Refusal.
 
 // With no id, it begins at the oldest plate.
 pub fn Results.browse(edit self, id: Text?) fails Refusal {
+  claim if fails { identical(self, old self) }
+  claim match rules.refusal(old self, :browse(id)) {
+    some(reason) => fails reason
+    none => succeeds
+  }
+
   @move_to(if id is some(given) { @position_of(given) } else { 0 })
 }
 
-pub fn Results.next(edit self) fails Refusal { @move_to(@position() + 1) }
+pub fn Results.next(edit self) fails Refusal {
+  claim if fails { identical(self, old self) }
+  claim match rules.refusal(old self, :next) {
+    some(reason) => fails reason
+    none => succeeds
+  }
 
-pub fn Results.previous(edit self) fails Refusal { @move_to(@position() - 1) }
+  @move_to(@position() + 1)
+}
+
+pub fn Results.previous(edit self) fails Refusal {
+  claim if fails { identical(self, old self) }
+  claim match rules.refusal(old self, :previous) {
+    some(reason) => fails reason
+    none => succeeds
+  }
+
+  @move_to(@position() - 1)
+}
 
 fn Results.move_to(edit self, position: Int) fails Refusal {
   if not (0 <= position < @found.size) { fail Refusal.no_more }
@@ -79,11 +102,35 @@ fn Results.named(self, id: Text?) -> PlateNumber fails Refusal {
   @found[if id is some(given) { @position_of(given) } else { @position() }]
 }
 
-pub fn Results.set_quota(edit self, quota: Quota) fails Refusal { @order.set_quota(quota) }
+pub fn Results.set_quota(edit self, quota: Quota) fails Refusal {
+  claim if fails { identical(self, old self) }
+  claim match rules.refusal(old self, :quota(quota)) {
+    some(reason) => fails reason
+    none => succeeds
+  }
 
-pub fn Results.add(edit self, id: Text?) fails Refusal { @order.add(@named(id)) }
+  @order.set_quota(quota)
+}
 
-pub fn Results.drop(edit self, id: Text?) fails Refusal { @order.drop(@named(id)) }
+pub fn Results.add(edit self, id: Text?) fails Refusal {
+  claim if fails { identical(self, old self) }
+  claim match rules.refusal(old self, :add(id)) {
+    some(reason) => fails reason
+    none => succeeds
+  }
+
+  @order.add(@named(id))
+}
+
+pub fn Results.drop(edit self, id: Text?) fails Refusal {
+  claim if fails { identical(self, old self) }
+  claim match rules.refusal(old self, :drop(id)) {
+    some(reason) => fails reason
+    none => succeeds
+  }
+
+  @order.drop(@named(id))
+}
 
 pub fn Results.fill(edit self) { fill.fill(edit @order, @best_first()) }
 

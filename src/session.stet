@@ -4,6 +4,7 @@ import ./command { Command }
 import ./refusal { Refusal }
 import ./reply
 import ./results { Results }
+import ./rules
 import ./sky { Target }
 
 // All that comes of a search is inside its Results, so it goes when the target is replaced.
@@ -21,12 +22,30 @@ spec fn Stage.current_target(self) -> Target? {
   }
 }
 
+spec fn Stage.refusal(self, command: Command) -> Refusal? {
+  if command is :target(_) | :help | :quit { return none }
+  match self {
+    :no_target => :no_target
+    :targeted(_) => if command is :search { none } else { :no_search }
+    :searched(found) => rules.refusal(found, command)
+  }
+}
+
 pub fn Session.answer(edit self, command: Command) -> Text {
   // A new target clears the earlier results.
   claim if command is :target(given) { @stage is :targeted(target) and identical(target, given) }
 
   // Nothing else changes the target, so results are always for the last one that was set.
   claim command is :target(_) or identical(@stage.current_target(), (old @stage).current_target())
+
+  // A refused command changes nothing.
+  claim if reply.is_error(result) { identical(self, old self) }
+
+  // A command is refused just when the rules say so, and for their reason.
+  claim match (old @stage).refusal(command) {
+    some(reason) => result == reply.refused(reason)
+    none => not reply.is_error(result)
+  }
 
   @run(command) catch refusal { reply.refused(refusal) }
 }
