@@ -25,6 +25,7 @@ pub type Results {
 pub fn search(catalog: Frozen<Catalog>, target: Target) -> Results {
   claim identical(result.catalog, catalog) and identical(result.target, target)
   claim result.order.plates.is_empty() and result.order.dropped.is_empty()
+  claim result.order.quota == 10 and result.cursor is none
 
   var found = List<PlateNumber>()
   for number, plate in catalog.plates {
@@ -64,7 +65,7 @@ pub fn Results.browse(edit self, id: Text?) fails Refusal {
   claim if fails { identical(self, old self) }
   claim match rules.refusal(old self, :browse(id)) {
     some(reason) => fails reason
-    none => succeeds
+    none => succeeds and rules.is_carried_out(old self, :browse(id), self)
   }
 
   @move_to(if id is some(given) { @position_of(given) } else { 0 })
@@ -74,7 +75,7 @@ pub fn Results.next(edit self) fails Refusal {
   claim if fails { identical(self, old self) }
   claim match rules.refusal(old self, :next) {
     some(reason) => fails reason
-    none => succeeds
+    none => succeeds and rules.is_carried_out(old self, :next, self)
   }
 
   @move_to(@position() + 1)
@@ -84,7 +85,7 @@ pub fn Results.previous(edit self) fails Refusal {
   claim if fails { identical(self, old self) }
   claim match rules.refusal(old self, :previous) {
     some(reason) => fails reason
-    none => succeeds
+    none => succeeds and rules.is_carried_out(old self, :previous, self)
   }
 
   @move_to(@position() - 1)
@@ -106,7 +107,7 @@ pub fn Results.set_quota(edit self, quota: Quota) fails Refusal {
   claim if fails { identical(self, old self) }
   claim match rules.refusal(old self, :quota(quota)) {
     some(reason) => fails reason
-    none => succeeds
+    none => succeeds and rules.is_carried_out(old self, :quota(quota), self)
   }
 
   @order.set_quota(quota)
@@ -116,7 +117,7 @@ pub fn Results.add(edit self, id: Text?) fails Refusal {
   claim if fails { identical(self, old self) }
   claim match rules.refusal(old self, :add(id)) {
     some(reason) => fails reason
-    none => succeeds
+    none => succeeds and rules.is_carried_out(old self, :add(id), self)
   }
 
   @order.add(@named(id))
@@ -126,13 +127,17 @@ pub fn Results.drop(edit self, id: Text?) fails Refusal {
   claim if fails { identical(self, old self) }
   claim match rules.refusal(old self, :drop(id)) {
     some(reason) => fails reason
-    none => succeeds
+    none => succeeds and rules.is_carried_out(old self, :drop(id), self)
   }
 
   @order.drop(@named(id))
 }
 
-pub fn Results.fill(edit self) { fill.fill(edit @order, @best_first()) }
+pub fn Results.fill(edit self) {
+  claim rules.is_carried_out(old self, :fill, self)
+
+  fill.fill(edit @order, @best_first())
+}
 
 fn Results.best_first(self) -> List<Candidate> {
   // Every plate that was found is offered, under its own year.

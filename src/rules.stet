@@ -4,6 +4,7 @@
 // change both.
 import ./catalog { PlateNumber }
 import ./command { Command }
+import ./order { Order }
 import ./refusal { Refusal }
 import ./results { Results }
 
@@ -49,4 +50,58 @@ spec fn named(results: Results, id: Text?) -> PlateNumber? {
   }
 
   results.found.get(try results.cursor)
+}
+
+// How a target's first search leaves things. Which plates it finds is a claim on Results.
+pub spec fn is_fresh(results: Results) -> Bool {
+  order = results.order
+  order.plates.is_empty()
+    and order.dropped.is_empty()
+    and order.quota == 10
+    and results.cursor is none
+}
+
+// What a command that isn't refused makes of the results.
+pub spec fn is_carried_out(before: Results, command: Command, after: Results) -> Bool {
+  identical(after.catalog, before.catalog)
+    and identical(after.target, before.target)
+    and after.found == before.found
+    and is_browsed(before, command, after.cursor)
+    and is_ordered(before, command, after.order)
+}
+
+spec fn is_browsed(before: Results, command: Command, cursor: Size?) -> Bool {
+  match command {
+    :browse(none) => cursor == 0
+    :browse(id) => cursor is some(at) and before.found.get(at) == named(before, id)
+    :next => before.cursor is some(from) and cursor is some(at) and at == from + 1
+    :previous => before.cursor is some(from) and cursor is some(at) and at == from - 1
+    else => cursor == before.cursor
+  }
+}
+
+spec fn is_ordered(before: Results, command: Command, order: Order) -> Bool {
+  was = before.order
+  match command {
+    :quota(quota) => order.quota == quota
+      and identical(order.plates, was.plates)
+      and identical(order.dropped, was.dropped)
+    :add(id) => named(before, id) is some(plate) and is_decided(was, order, plate, is_wanted: true)
+    :drop(id) =>
+      named(before, id) is some(plate) and is_decided(was, order, plate, is_wanted: false)
+    :fill => order.quota == was.quota
+    else => identical(order, was)
+  }
+}
+
+// The plate is now in the order or else dropped, and all the others are as they were.
+spec fn is_decided(was: Order, order: Order, plate: PlateNumber, is_wanted: Bool) -> Bool {
+  order.quota == was.quota and every other: PlateNumber {
+    if other == plate {
+      order.plates.has(other) == is_wanted and order.dropped.has(other) != is_wanted
+    } else {
+      order.plates.has(other) == was.plates.has(other)
+        and order.dropped.has(other) == was.dropped.has(other)
+    }
+  }
 }

@@ -11,6 +11,7 @@ import ./sky { Target }
 type Stage = no_target | targeted(Target) | searched(Results)
 
 pub type Session { catalog: Frozen<Catalog>, stage: Stage = :no_target }
+  claim if @stage is :searched(found) { identical(found.catalog, @catalog) }
 
 pub fn Session.new(catalog: Frozen<Catalog>) -> Session { Session { catalog } }
 
@@ -31,6 +32,15 @@ spec fn Stage.refusal(self, command: Command) -> Refusal? {
   }
 }
 
+// What a command that isn't refused has to leave, unless it's a new target.
+spec fn Stage.leads_to(self, command: Command, next: Stage) -> Bool {
+  match self {
+    :searched(before) => next is :searched(after) and rules.is_carried_out(before, command, after)
+    :targeted(_) if command is :search => next is :searched(found) and rules.is_fresh(found)
+    else => identical(next, self)
+  }
+}
+
 pub fn Session.answer(edit self, command: Command) -> Text {
   // A new target clears the earlier results.
   claim if command is :target(given) { @stage is :targeted(target) and identical(target, given) }
@@ -46,6 +56,10 @@ pub fn Session.answer(edit self, command: Command) -> Text {
     some(reason) => result == reply.refused(reason)
     none => not reply.is_error(result)
   }
+
+  // Any other does what the rules say, and nothing else.
+  claim identical(@catalog, old @catalog)
+  claim reply.is_error(result) or command is :target(_) or (old @stage).leads_to(command, @stage)
 
   @run(command) catch refusal { reply.refused(refusal) }
 }
