@@ -12,7 +12,7 @@ pub data Candidate { plate: PlateNumber, year: Int }
 
 type Turn { candidate: Candidate, round: Int }
 
-spec fn has_year(order: Order, candidates: [Candidate], year: Int) -> Bool {
+pub spec fn has_year(order: Order, candidates: [Candidate], year: Int) -> Bool {
   any candidate in candidates { candidate.year == year and order.plates.has(candidate.plate) }
 }
 
@@ -26,6 +26,7 @@ pub fn fill(edit order: Order, candidates: [Candidate]) {
 
   // It keeps what the caller decided.
   claim order.quota == old order.quota
+  claim every plate: PlateNumber { order.dropped.has(plate) == (old order.dropped).has(plate) }
   claim every plate in old order.plates { order.plates.has(plate) }
   claim every plate in order.plates {
     (old order.plates).has(plate)
@@ -59,6 +60,10 @@ pub fn fill(edit order: Order, candidates: [Candidate]) {
       order.plates.has(plate)
         == ((old order.plates).has(plate)
           or any done in turns[..at] { done.candidate.plate == plate })
+    }
+
+    invariant every plate: PlateNumber {
+      order.dropped.has(plate) == (old order.dropped).has(plate)
     }
 
     if order.room() == 0 { break }

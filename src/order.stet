@@ -32,6 +32,10 @@ pub fn Order.add(edit self, plate: PlateNumber) fails Refusal {
     @plates.has(other) == ((old @plates).has(other) or (succeeds and other == plate))
   }
 
+  claim every other: PlateNumber {
+    @dropped.has(other) == ((old @dropped).has(other) and (fails or other != plate))
+  }
+
   if @plates.has(plate) { fail Refusal.already_ordered }
   if @room() == 0 { fail Refusal.order_full }
   @plates.add(plate)

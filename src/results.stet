@@ -136,7 +136,17 @@ pub fn Results.drop(edit self, id: Text?) fails Refusal {
 pub fn Results.fill(edit self) {
   claim rules.is_carried_out(old self, :fill, self)
 
-  fill.fill(edit @order, @best_first())
+  candidates = @best_first()
+  fill.fill(edit @order, candidates)
+  prove every candidate in candidates {
+    rules.year_of(old self, candidate.plate) == candidate.year
+      and fill.has_year(@order, candidates, candidate.year)
+        == rules.has_year(old self, @order, candidate.year)
+  }
+
+  prove rules.keeps_choices(old @order, @order)
+  prove rules.leaves_no_place(old self, @order)
+  prove rules.serves_each_year(old self, @order)
 }
 
 fn Results.best_first(self) -> List<Candidate> {

@@ -89,7 +89,9 @@ spec fn is_ordered(before: Results, command: Command, order: Order) -> Bool {
     :add(id) => named(before, id) is some(plate) and is_decided(was, order, plate, is_wanted: true)
     :drop(id) =>
       named(before, id) is some(plate) and is_decided(was, order, plate, is_wanted: false)
-    :fill => order.quota == was.quota
+    :fill => keeps_choices(was, order)
+      and leaves_no_place(before, order)
+      and serves_each_year(before, order)
     else => identical(order, was)
   }
 }
@@ -104,4 +106,47 @@ spec fn is_decided(was: Order, order: Order, plate: PlateNumber, is_wanted: Bool
         and order.dropped.has(other) == was.dropped.has(other)
     }
   }
+}
+
+// A fill keeps the plates that the caller added, and leaves out those that they dropped.
+pub spec fn keeps_choices(was: Order, order: Order) -> Bool {
+  order.quota == was.quota and every plate: PlateNumber {
+    order.dropped.has(plate) == was.dropped.has(plate)
+      and if was.plates.has(plate) {
+        order.plates.has(plate)
+      } else {
+        not (order.plates.has(plate) and was.dropped.has(plate))
+      }
+  }
+}
+
+// No place stays empty that a plate could take.
+pub spec fn leaves_no_place(before: Results, order: Order) -> Bool {
+  order.plates.size == order.quota
+    or every plate in before.found { order.plates.has(plate) or before.order.dropped.has(plate) }
+}
+
+// A fill only gives a year a second plate if every year with a usable plate has one.
+pub spec fn serves_each_year(before: Results, order: Order) -> Bool {
+  every chosen in before.found {
+    every twin in before.found {
+      if twin != chosen
+          and year_of(before, twin) == year_of(before, chosen)
+          and order.plates.has(twin)
+          and order.plates.has(chosen)
+          and not before.order.plates.has(chosen) {
+        every other in before.found {
+          before.order.dropped.has(other) or has_year(before, order, year_of(before, other))
+        }
+      }
+    }
+  }
+}
+
+pub spec fn year_of(results: Results, plate: PlateNumber) -> Int? {
+  results.catalog.plates.get(plate)?.date.year
+}
+
+pub spec fn has_year(results: Results, order: Order, year: Int?) -> Bool {
+  any plate in results.found { order.plates.has(plate) and year_of(results, plate) == year }
 }
