@@ -18,11 +18,7 @@ pub spec fn has_year(order: Order, candidates: [Candidate], year: Int) -> Bool {
 
 // Within a year, the plates that come first in `candidates` are preferred.
 pub fn fill(edit order: Order, candidates: [Candidate]) {
-  proved require every a in candidates {
-    every b in candidates {
-      if a.plate == b.plate { a == b }
-    }
-  }
+  proved require candidates.all_distinct(candidate => candidate.plate)
 
   // It keeps what the caller decided.
   claim order.quota == old order.quota
@@ -50,6 +46,17 @@ pub fn fill(edit order: Order, candidates: [Candidate]) {
         every other in candidates {
           (old order.dropped).has(other.plate) or has_year(order, candidates, other.year)
         }
+      }
+    }
+  }
+
+  // It never passes over a spare plate for a later candidate of the same year.
+  claim every later, chosen in candidates {
+    every better in candidates[..later] {
+      if better.year == chosen.year
+          and order.plates.has(chosen.plate)
+          and not (old order.plates).has(chosen.plate) {
+        order.plates.has(better.plate) or (old order.dropped).has(better.plate)
       }
     }
   }
@@ -83,12 +90,31 @@ spec fn has_first_turn(turns: [Turn], year: Int) -> Bool {
   any turn in turns { turn.candidate.year == year and turn.round == 0 }
 }
 
+// Within a year, an earlier candidate has an earlier round.
+spec fn keeps_preference(turns: [Turn], candidates: [Candidate]) -> Bool {
+  every a in turns {
+    every b in turns {
+      every later in 0..candidates.size {
+        every earlier in 0..later {
+          if a.candidate == candidates[earlier]
+              and b.candidate == candidates[later]
+              and a.candidate.year == b.candidate.year {
+            a.round < b.round
+          }
+        }
+      }
+    }
+  }
+}
+
 fn is_spare(order: Order, plate: PlateNumber) -> Bool {
   not order.plates.has(plate) and not order.dropped.has(plate)
 }
 
 // Every spare plate, in the order that they get a place.
 fn queue(order: Order, candidates: [Candidate]) -> List<Turn> {
+  proved require candidates.all_distinct(candidate => candidate.plate)
+  claim keeps_preference(result, candidates)
   claim every turn in result {
     candidates.has(turn.candidate) and is_spare(order, turn.candidate.plate)
   }
@@ -119,6 +145,7 @@ fn queue(order: Order, candidates: [Candidate]) -> List<Turn> {
   spare = candidates.filter(candidate => is_spare(order, candidate.plate))
   var turns = deal(spare, ordered)
   spec dealt = turns
+  prove keeps_preference(dealt, candidates)
 
   turns.sort_by(turn => turn.round)
   favored = favored_years(turns, ordered, order.room())
@@ -148,6 +175,12 @@ fn deal(spare: [Candidate], ordered: Map<Int, Int>) -> List<Turn> {
   claim result.size == spare.size and every at, turn in result { turn.candidate == spare[at] }
   claim every turn in result { turn.round >= (ordered.get(turn.candidate.year) else 0) }
   claim has_one_turn_a_round(result)
+  claim every later in 0..result.size {
+    every earlier in 0..later {
+      if spare[earlier].year == spare[later].year { result[earlier].round < result[later].round }
+    }
+  }
+
   claim every candidate in spare {
     ordered.has(candidate.year) or has_first_turn(result, candidate.year)
   }

@@ -311,6 +311,22 @@ test "within a year the server prefers sound glass, then depth, then room" with 
   })
 }
 
+test "between plates that are as good, the server prefers the oldest" with scenarios {
+  records = [
+    record("A", "1900-09-01"),
+    record("D", "1900-05-01"),
+    record("C", "1900-05-01"),
+    record("B", "1900-01-01"),
+  ]
+  with_server(records, () => {
+    _ = send("a", "TARGET 180 0 0 0 12\nSEARCH\nQUOTA 1\n")
+    for id in ["B", "C", "D", "A"] {
+      expect ask("FILL") == id
+      expect ask("DROP {id}") == ""
+    }
+  })
+}
+
 // With `only: []` there are no faults, and just the order of the server's tasks changes.
 test "callers at the same time each get their own results and order" with scenarios {
   records = List.filled_by(3, at => record("P{at}", "1900-01-01", ra: F64(at * 90)))

@@ -40,6 +40,12 @@ pub fn Results.sighting(self, number: PlateNumber) -> Sighting {
   Sighting { plate, spot: plate.locate(@target) else panic("a found plate covers the target") }
 }
 
+pub fn Results.rank(self, number: PlateNumber) -> (Bool, F64, F64) {
+  claim not result.1.is_nan() and not result.2.is_nan()
+
+  @sighting(number).rank()
+}
+
 const page_size = 20
 
 // With nothing found, there's one empty page.
@@ -147,6 +153,7 @@ pub fn Results.fill(edit self) {
   prove rules.keeps_choices(old @order, @order)
   prove rules.leaves_no_place(old self, @order)
   prove rules.serves_each_year(old self, @order)
+  prove rules.takes_the_best(old self, @order)
 }
 
 fn Results.best_first(self) -> List<Candidate> {
@@ -159,6 +166,46 @@ fn Results.best_first(self) -> List<Candidate> {
     @found.has(candidate.plate) and candidate.year == @catalog.plates[candidate.plate].date.year
   }
 
-  ranked = @found.map(number => (@sighting(number).rank(), number)).sorted_by(entry => entry.0)
+  claim result.all_distinct(candidate => candidate.plate)
+  claim every later in 0..result.size {
+    every earlier in 0..later {
+      rules.is_better(self, result[earlier].plate, result[later].plate)
+    }
+  }
+
+  var ranked = @found.map(number => (@rank(number), number))
+  spec by_age = ranked
+  prove every later in 0..by_age.size {
+    every earlier in 0..later { by_age[earlier].1 < by_age[later].1 }
+  }
+
+  prove every entry in by_age { not entry.0.1.is_nan() and not entry.0.2.is_nan() }
+
+  ranked.sort_by(entry => entry.0)
+  prove every entry in ranked { not entry.0.1.is_nan() and not entry.0.2.is_nan() }
+  prove every entry in ranked {
+    if @rank(entry.1) returns rank { identical(rank, entry.0) }
+  }
+
+  prove every later in 0..ranked.size {
+    every earlier in 0..later {
+      ranked[earlier].0 < ranked[later].0 or ranked[earlier].0 == ranked[later].0
+    }
+  }
+
+  prove every later in 0..ranked.size {
+    every earlier in 0..later {
+      if ranked[earlier].0 == ranked[later].0 { ranked[earlier].1 < ranked[later].1 }
+    }
+  }
+
+  prove every later in 0..ranked.size {
+    every earlier in 0..later { ranked[earlier].1 != ranked[later].1 }
+  }
+
+  prove every later in 0..ranked.size {
+    every earlier in 0..later { rules.is_better(self, ranked[earlier].1, ranked[later].1) }
+  }
+
   ranked.map(((_, number)) => Candidate { plate: number, year: @catalog.plates[number].date.year })
 }

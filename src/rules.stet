@@ -92,6 +92,7 @@ spec fn is_ordered(before: Results, command: Command, order: Order) -> Bool {
     :fill => keeps_choices(was, order)
       and leaves_no_place(before, order)
       and serves_each_year(before, order)
+      and takes_the_best(before, order)
     else => identical(order, was)
   }
 }
@@ -143,10 +144,32 @@ pub spec fn serves_each_year(before: Results, order: Order) -> Bool {
   }
 }
 
+// Within a year, a fill takes no plate while it leaves a usable one that is better.
+pub spec fn takes_the_best(before: Results, order: Order) -> Bool {
+  every chosen in before.found {
+    every left in before.found {
+      if year_of(before, left) == year_of(before, chosen)
+          and order.plates.has(chosen)
+          and not before.order.plates.has(chosen)
+          and not order.plates.has(left)
+          and not before.order.dropped.has(left) {
+        is_better(before, chosen, left)
+      }
+    }
+  }
+}
+
 pub spec fn year_of(results: Results, plate: PlateNumber) -> Int? {
   results.catalog.plates.get(plate)?.date.year
 }
 
 pub spec fn has_year(results: Results, order: Order, year: Int?) -> Bool {
   any plate in results.found { order.plates.has(plate) and year_of(results, plate) == year }
+}
+
+// A lower rank is better, and of two plates that are as good, the older is.
+pub spec fn is_better(results: Results, a: PlateNumber, b: PlateNumber) -> Bool {
+  if results.rank(a) returns first {
+    if results.rank(b) returns second { first < second or (first == second and a < b) }
+  }
 }
