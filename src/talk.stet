@@ -47,14 +47,26 @@ pub fn handle_connection(edit connection: listener.Connection, catalog: Frozen<C
 
 // For the commands whose work grows with the catalog, so that they don't hold up other callers.
 fn answer_on_helper_thread(edit session: Session, request: Command) -> Text {
-  (changed, text) = cores.compute(() => {
-    var draft = copy session
-    answer = draft.answer(request)
-    (draft, answer)
-  }) else return reply.error("busy", "that was interrupted and changed nothing, so try again")
+  // It does just what `Session.answer` does, unless it's interrupted, which changes nothing.
+  claim if result == interrupted() {
+    identical(session, old session)
+  } else {
+    if answered(old session, request) returns expected { identical((session, result), expected) }
+  }
 
+  (changed, text) = cores.compute(() => answered(session, request)) else return interrupted()
   session = changed
   text
+}
+
+fn answered(session: Session, request: Command) -> (Session, Text) {
+  var draft = copy session
+  text = draft.answer(request)
+  (draft, text)
+}
+
+fn interrupted() -> Text {
+  reply.error("busy", "that was interrupted and changed nothing, so try again")
 }
 
 // The listener calls this whenever a connection ends, unless handle_connection returned normally.
