@@ -1,3 +1,5 @@
+import random
+
 // Plate n is from years[n].
 fn candidates_from(years: [Int]) -> List<Candidate> {
   List.filled_by(years.size, plate => Candidate { plate, year: years[plate] })
@@ -55,5 +57,44 @@ test "no year gets ahead of one that has a plate to spare" (shelf: Shelf, quota:
       expect counts[plate] <= counts[spare] + 1
       expect years[plate] != years[spare] or plate < spare
     }
+  }
+}
+
+// Lower is better: a longer span, and then more even gaps.
+fn unevenness(years: [Int]) -> (Int, Int) {
+  sorted = years.sorted()
+  gaps = List.filled_by(sorted.size - 1, at => sorted[at + 1] - sorted[at])
+  (-gaps.sum(), gaps.sum(gap => gap * gap))
+}
+
+test "the last round goes to the years that are best spread, with the caller's" (seed: u64) {
+  var rng = random.new(seed), years = List<Int>(), added = List<Size>()
+  distinct = [1900, 1903, 1920, 1931, 1955, 1960, 1990]
+  for year in distinct {
+    (plates, by_hand) = (rng.below(5), rng.below(10) - 5)
+    for nth in 0..plates {
+      if nth < by_hand { added.push(years.size) }
+      years.push(year)
+    }
+  }
+
+  for quota in added.size + 1..=years.size {
+    chosen = filled(years, quota, added)
+    counts = years.map(year => chosen.count(plate => years[plate] == year))
+    depth = chosen.filter(plate => not added.has(plate)).map(plate => counts[plate]).max()
+      else panic("there was room for a plate")
+
+    // Any year with that many plates could have got that far, and some had by the caller's choice.
+    reached = distinct.filter(year => chosen.count(plate => years[plate] == year) >= depth)
+    taken = distinct.filter(year => added.count(plate => years[plate] == year) >= depth)
+    var rivals: List<List<Int>> = [taken]
+    for year in distinct {
+      if years.count(other => other == year) >= depth and not taken.has(year) {
+        rivals += rivals.map(rival => rival + [year])
+      }
+    }
+
+    rivals.retain(rival => rival.size == reached.size)
+    expect rivals.map(rival => unevenness(rival)).min() == unevenness(reached)
   }
 }
