@@ -160,7 +160,7 @@ fn ids_in(reply: Str) -> List<Text> {
 }
 
 test "the pages list each plate once, oldest first" with scenarios {
-  (count, pages) = each((20, 1), (21, 2), (40, 2))
+  (count, pages) = each((20, 1), (21, 2), (40, 2), (85, 5))
   with_server(yearly_records(count).reversed(), () => {
     _ = send("a", "TARGET 180 0 0 0 12\nSEARCH\n")
     var listed = List<Text>()

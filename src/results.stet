@@ -53,6 +53,11 @@ pub fn Results.page_count(self) -> Int { max(@found.size.ceil_div(page_size), 1)
 
 // Pages are counted from 1.
 pub fn Results.page(self, page: Int) -> [PlateNumber] fails Refusal {
+  // Each page carries on from the one before, so no plate is skipped or listed twice.
+  claim if succeeds {
+    result == @found[20 * (page - 1)..min(20 * page, @found.size)]
+  }
+
   if not (1 <= page <= @page_count()) { fail Refusal.no_page }
   @found[(page - 1) * page_size..].first_items(page_size)
 }
