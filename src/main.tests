@@ -208,6 +208,24 @@ test "browsing shows the edges, and the cracks from nearest to farthest" with sc
   })
 }
 
+test "each browsed plate has its own date's position, both marks and every crack" with scenarios {
+  chips = `,"cracks":[[{"x":100,"y":10}],[{"x":200,"y":100}],[{"x":100,"y":97}],[{"x":0,"y":0}]]`
+  records = yearly_records(3) + [record("last", "2000-01-01", dec: -0.8, more: chips)]
+  with_server(records, () => {
+    _ = send("a", "TARGET 180 0 0 3600 12\nSEARCH\n")
+    exchange("BROWSE last", [
+      "plate last 2000-01-01 x=100.00 y=98.00 limit=15 near_edge near_crack",
+      "star ra=180.000000 dec=0.000000",
+      "edges left=100.00 right=100.00 bottom=98.00 top=2.00",
+      "crack distance=1.00 path=100.00,97.00",
+      "crack distance=88.00 path=100.00,10.00",
+      "crack distance=100.02 path=200.00,100.00",
+      "crack distance=140.02 path=0.00,0.00",
+      "OK plate 4 of 4",
+    ])
+  })
+}
+
 // The ids of the plates in a reply, or else its error's code.
 fn ask(line: Str) -> Text {
   reply = send("a", "{line}\n")

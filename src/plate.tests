@@ -32,6 +32,12 @@ test "a plate reaches across 0h and over a pole" {
   expect is_at(plate_at(0.0, 90.0).locate(star(each(0.0, 77.0, 360.0), 90.0)), 100.0, 50.0)
 }
 
+test "a wide-angle plate covers a star that is almost at a right angle to its center" {
+  wide = Plate { ..plate_at(180.0, 0.0), width_mm: 400.0, arcsec_per_mm: 100_000.0 }
+  expect is_at(wide.locate(star(269.0, 0.0)), 81.83, 50.0)  // 2.0626 mm times tan 89 is 118.17
+  expect wide.locate(star(each(269.5, 270.0, 271.0, 89.0), 0.0)) is none
+}
+
 test "a plate doesn't cover the opposite side of the sky" {
   expect plate_at(180.0, 30.0).locate(star(0.0, -30.0)) is none
 }
@@ -109,6 +115,14 @@ test "a star is near an edge or a crack when it's under 3 mm from it" {
   }
 
   expect Sighting { plate: chipped, spot: vec2(50.0, 50.0 + gap) }.is_near_crack() == is_close
+}
+
+test "a plate with either mark, or both, ranks after a sound one" {
+  sound = plate_at(180.0, 0.0)
+  deeper = Plate { ..sound, limiting_magnitude: 20.0, cracks: [[vec2(1.0, 1.0), vec2(50.0, 50.0)]] }
+  marked = each(vec2(199.0, 50.0), vec2(50.0, 51.0), vec2(1.0, 2.0))
+  expect Sighting { plate: sound, spot: vec2(3.0, 3.0) }.rank()
+    < Sighting { plate: deeper, spot: marked }.rank()
 }
 
 // The model below is a navigator's spherical trigonometry, in radians. It has no vectors, and
