@@ -99,6 +99,15 @@ test "the server won't start on a bad catalog" with scenarios {
   })
 }
 
+test "a second server on the same port fails, and the first carries on" with scenarios {
+  with_server([], () => {
+    outcome = scenarios.run_command(arguments.join(" "))
+    expect outcome.exit_code == 1
+    expect outcome.stdout == ""
+    call("a")
+  })
+}
+
 // Sends one line, and expects these lines back.
 fn exchange(line: Str, expected: [Str]) {
   expect send("a", "{line}\n") == "{expected.join("\n")}\n"
@@ -288,6 +297,27 @@ test "an order outlasts a second search, but not a new target" with scenarios {
     expect ask("ADD P1901") == "no_search"
     expect ask("SEARCH") == ""
     expect send("a", "ORDER\n").ends_with("mag=13 epoch=2000\nOK order has 0 of 10 plates\n")
+  })
+}
+
+test "a line that isn't understood changes nothing" with scenarios {
+  with_server(yearly_records(3), () => {
+    _ = send("a", "TARGET 180 0 0 0 12\nSEARCH\nQUOTA 5\nADD P1901\nDROP P1902\nBROWSE\n")
+    order = send("a", "ORDER\n")
+    for (line, error) in [
+      ("", "unknown_command send HELP for the commands"),
+      ("TAGRET 10 0 0 0 12", "unknown_command send HELP for the commands"),
+      ("TARGET 10 0 0 0", "usage TARGET ra dec pmra pmdec mag [epoch]"),
+      ("DROP P1901 P1900", "usage DROP [plate]"),
+      ("QUIT now", "usage QUIT"),
+      ("QUOTA 0", "bad_value count is a whole number from 1 to 1000, and 10 until it is set"),
+    ] {
+      exchange(line, ["ERR {error}"])
+      expect send("a", "ORDER\n") == order
+    }
+
+    expect ask("NEXT") == "P1901"
+    expect ask("FILL") == "P1900 P1901"
   })
 }
 

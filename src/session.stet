@@ -41,7 +41,8 @@ spec fn Stage.leads_to(self, command: Command, next: Stage) -> Bool {
   }
 }
 
-pub fn Session.answer(edit self, command: Command) -> Text {
+// It uses no port, so a command can't reach anything that another caller has.
+pub fn Session.answer(edit self, command: Command) -> Text uses nothing {
   // A new target clears the earlier results.
   claim if command is :target(given) { @stage is :targeted(target) and identical(target, given) }
 
