@@ -35,7 +35,6 @@ pub fn Catalog.new(take plates: List<Plate>) -> Catalog fails RepeatedId {
   }
 
   prove every number in 0..plates.size { numbers.get(plates[number].id) == number }
-  prove plates.all_distinct(plate => plate.id)
   Catalog { plates, numbers }
 }
 

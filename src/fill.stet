@@ -114,6 +114,7 @@ fn is_spare(order: Order, plate: PlateNumber) -> Bool {
 // Every spare plate, in the order that they get a place.
 fn queue(order: Order, candidates: [Candidate]) -> List<Turn> {
   proved require candidates.all_distinct(candidate => candidate.plate)
+
   claim keeps_preference(result, candidates)
   claim every turn in result {
     candidates.has(turn.candidate) and is_spare(order, turn.candidate.plate)

@@ -41,6 +41,7 @@ pub fn Results.sighting(self, number: PlateNumber) -> Sighting {
 }
 
 pub fn Results.rank(self, number: PlateNumber) -> (Bool, F64, F64) {
+  // A NaN would be sorted last, however good its plate was.
   claim not result.1.is_nan() and not result.2.is_nan()
 
   @sighting(number).rank()
@@ -155,8 +156,6 @@ pub fn Results.fill(edit self) {
         == rules.has_year(old self, @order, candidate.year)
   }
 
-  prove rules.keeps_choices(old @order, @order)
-  prove rules.leaves_no_place(old self, @order)
   prove rules.serves_each_year(old self, @order)
   prove rules.takes_the_best(old self, @order)
 }
@@ -171,6 +170,7 @@ fn Results.best_first(self) -> List<Candidate> {
     @found.has(candidate.plate) and candidate.year == @catalog.plates[candidate.plate].date.year
   }
 
+  // Each is offered once, and the better of two comes first.
   claim result.all_distinct(candidate => candidate.plate)
   claim every later in 0..result.size {
     every earlier in 0..later {
@@ -184,9 +184,7 @@ fn Results.best_first(self) -> List<Candidate> {
     every earlier in 0..later { by_age[earlier].1 < by_age[later].1 }
   }
 
-  prove every entry in by_age { not entry.0.1.is_nan() and not entry.0.2.is_nan() }
-
-  ranked.sort_by(entry => entry.0)
+  ranked.sort_by(entry => entry.0)  // The sort is stable, so a tie goes to the older plate.
   prove every entry in ranked { not entry.0.1.is_nan() and not entry.0.2.is_nan() }
   prove every entry in ranked {
     if @rank(entry.1) returns rank { identical(rank, entry.0) }
@@ -204,12 +202,12 @@ fn Results.best_first(self) -> List<Candidate> {
     }
   }
 
+  // So each plate is better than all that come after it.
   prove every later in 0..ranked.size {
-    every earlier in 0..later { ranked[earlier].1 != ranked[later].1 }
-  }
-
-  prove every later in 0..ranked.size {
-    every earlier in 0..later { rules.is_better(self, ranked[earlier].1, ranked[later].1) }
+    every earlier in 0..later {
+      ranked[earlier].1 != ranked[later].1
+        and rules.is_better(self, ranked[earlier].1, ranked[later].1)
+    }
   }
 
   ranked.map(((_, number)) => Candidate { plate: number, year: @catalog.plates[number].date.year })

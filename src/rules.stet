@@ -1,7 +1,7 @@
 // What each command has to do, which `Session.answer` is proved to follow. None of this runs.
 //
-// It only reads fields, and mustn't call the code that carries out a command, or one slip would
-// change both.
+// It mustn't call the code that carries out a command, or one slip would change both. All that it
+// shares with that code is a plate's rank, which is tested.
 import ./catalog { PlateNumber }
 import ./command { Command }
 import ./order { Order }
