@@ -29,7 +29,8 @@
 ## Other rules
 - A star that is exactly on a plate's edge is covered, and one exactly at its limiting magnitude is
   shown. Magnitudes are compared as given, with no correction for the emulsion's color.
-- A plate is taken to be exposed at noon UTC on its date. Plates of one date are listed by id.
+- A plate is taken to be exposed at noon UTC on its date. Plates of one date are listed by id, in
+  ASCII order, so `B10` comes before `B2`.
 - Every accepted `TARGET` clears the results, the order and the dropped plates, and puts the quota
   back to 10, even if it names the same star. A refused command changes nothing.
 - A second `SEARCH` for the same target keeps the order and the place in browsing.
@@ -46,4 +47,6 @@
 - Commands may be in either case, but a plate's id has to match exactly.
 - An unknown command doesn't end the call. A line of over 1,024 bytes does, and so do 30 minutes of
   silence, or a minute of it in the middle of a line.
+- A full server tells a newcomer `ERR busy` and hangs up. It never ends a call that has sent a
+  command to make room. A `SEARCH` or `FILL` that is interrupted changes nothing.
 - Anyone who can reach the port may search. The ranges of a target's numbers are in `HELP`.

@@ -77,22 +77,40 @@ The server won't start on a bad record or a repeated id, and says which.
 
 ## What's proved, and what's tested
 
-Proved, for every command that gets an answer:
+Proved, from a command that has been read to the state that it leaves (`Session.answer`, with the
+rules in [src/rules.stet](src/rules.stet)), for every command that gets an answer:
 - An order never has a plate twice or more plates than its quota, and only has plates that were
   found for its target.
-- A new target leaves no results, and its search begins with an empty order.
-- A search keeps exactly the plates that pass the test of coverage and sensitivity, each once. That
-  test's geometry is only tested.
+- A new target leaves no results, and its search begins with an empty order and a quota of 10. No
+  other command changes the target, and a second search changes nothing.
+- A command gets `ERR` just when the rules refuse it, and then it changes nothing. The one other
+  case is a `SEARCH` or `FILL` that is interrupted, which gets `ERR busy` and changes nothing either.
+- A search keeps exactly the plates that are sensitive enough and have the star's spot on the glass,
+  edges included. Each is there once, by date and then by id, and on one page of the list. Working
+  out the spot is only tested, and rounding decides a star that is within a hair of an edge.
+- `ADD`, `DROP`, `QUOTA`, `BROWSE`, `NEXT` and `PREV` make their one change, and no other. `LIST`,
+  `ORDER` and `HELP` make none.
 - `FILL` keeps the plates that you added, chooses none that you dropped, and leaves no place empty
-  that a plate could take. It gives no year a second plate while a year with a usable plate has none.
+  that any found plate could take. It gives no year a second plate while a year with a usable plate
+  has none.
+- Within a year, `FILL` takes the best ranked plates, and the oldest of a tie. Working out a plate's
+  rank, from its marks, depth and room, is only tested.
+
+It's also proved that the catalog keeps every plate that was read, unless two have the same id.
 
 Only tested:
 - The star's motion and its spot on the glass, against separate spherical trigonometry, including at
-  the poles and across 0h. The distances to edges and cracks, on cases worked by hand.
-- That the chosen years are as evenly spaced as they can be, against trying every choice, and which
-  plate is preferred within a year.
-- Reading commands and the catalog, the text of replies, and that callers don't affect each other.
+  the poles and across 0h. The distance to a crack, against a search along it, and the distances to
+  the edges and the marks, on cases worked by hand.
+- That the years take turns for their third and later plates, and that the chosen years are as
+  evenly spaced as they can be, against trying every choice.
+- Reading commands and the catalog's file, and that a line that isn't understood changes nothing.
+- The text of replies, including that a printed order or page has the right plates.
+- The connection: that each line gets its reply, the timeouts, that a full server turns a newcomer
+  away, and that callers don't affect each other. The compiler does check that carrying out a
+  command reaches no shared state. The interrupted `ERR busy` is tested without a connection.
 - Size: with 500,000 plates that all show the star, a search takes about 0.1 s and a fill 0.4 s.
 
 Ranges of numbers are checked as they come in. Arithmetic and indexes are checked at run time where
-they aren't proved safe, and a failure there would end only that call.
+they aren't proved safe, as are a few assumptions of `FILL`'s. A failure there would end only that
+call, and it isn't proved that none can happen.
