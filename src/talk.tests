@@ -1,4 +1,5 @@
 import tasks
+import server/scenarios { wait, write_bytes }
 import ./helpers { plate_at, star }
 
 test "a search or a fill that is interrupted changes nothing, and can be tried again" {
@@ -21,4 +22,37 @@ fn expect_interrupted(edit session: Session, request: Command) {
   answer = tasks.limit_waits(0s, () => answer_on_helper_thread(edit session, request))
   expect answer == "ERR busy that was interrupted and changed nothing, so try again\n"
   expect session == before
+}
+
+// The real connection handler and options, but with room for just one caller.
+fn serve_one_caller() -> u8 {
+  plates = Frozen.of(Catalog.new([plate_at(180.0, 0.0)]) catch _ { panic("no id is repeated") })
+  has_listened = listener.serve(
+    "127.0.0.1",
+    8090,
+    listener.Options { ..options(plates), max_connections: 1 },
+    port => Console.line("listening on 127.0.0.1:{port}"),
+    connection => handle_connection(edit connection, plates),
+    send_goodbye,
+  )
+  if has_listened { 0 } else { 1 }
+}
+
+fn send(connection: Str, text: Str) -> Text {
+  write_bytes(connection, text, 1s).bytes().utf8_lossy()
+}
+
+const server_is_full = "ERR busy the server is full, so call again later\n"
+
+test "a caller who types slowly doesn't lose their order to a newcomer" with scenarios {
+  scenarios.run(serve_one_caller, () => {
+    expect send("a", "TARGET 180 0 0 0 12\nSEARCH\nADD A1\n").ends_with("has 1 of 10 plates\n")
+    for key in ["O", "R", "D", "E", "R"] {
+      expect send("a", key) == ""
+      wait(20s)
+    }
+
+    expect send("newcomer", "") == server_is_full
+    expect send("a", "\n").ends_with("OK order has 1 of 10 plates\n")
+  })
 }
