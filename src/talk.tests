@@ -56,3 +56,41 @@ test "a caller who types slowly doesn't lose their order to a newcomer" with sce
     expect send("a", "\n").ends_with("OK order has 1 of 10 plates\n")
   })
 }
+
+type BurstSize = Int where 1 <= it <= 8
+type Hurry = Int where 0 <= it <= 55
+
+// Some keys, and then a pause of under a minute. Small numbers are drawn most often, so it's a long
+// pause that has the small one.
+type Burst { keys: BurstSize, hurry: Hurry, has_newcomer: Bool }
+type Typing = List<Burst> where it.size <= 8
+
+test "a full server answers a caller the same, however they pace their typing" (typing: Typing)
+    with scenarios {
+  scenarios.run(serve_one_caller, () => {
+    expect send("a", "TARGET 180 0 0 0 12\n").ends_with("OK target set\n")
+    var unsent: Text =
+      "SEARCH\nquota   3\nhalp\nADD A1\nTARGET 180 0 0 0 99\nQUOTA 2\nORDER\nQUIT\n"
+    var transcript = ""
+    for at, burst in typing {
+      transcript += send("a", unsent[..burst.keys])
+      unsent = unsent[burst.keys..]
+      wait(Duration.from_seconds(55 - burst.hurry))
+      if burst.has_newcomer { expect send("newcomer-{at}", "") == server_is_full }
+    }
+
+    transcript += send("a", unsent)
+    expect transcript.lines() == [
+      "OK found 1 plate, 1900-01-01 to 1900-01-01",
+      "OK order has 0 of 3 plates",
+      "ERR unknown_command send HELP for the commands",
+      "OK order has 1 of 3 plates",
+      "ERR bad_value mag is the expected magnitude, from -30 to 30",
+      "OK order has 1 of 2 plates",
+      "target ra=180.000000 dec=0.000000 pmra=0 pmdec=0 mag=12 epoch=2000",
+      "plate A1 1900-01-01 x=100.00 y=50.00 limit=15",
+      "OK order has 1 of 2 plates",
+      "OK goodbye",
+    ]
+  })
+}
