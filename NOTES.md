@@ -48,5 +48,6 @@
 - An unknown command doesn't end the call. A line of over 1,024 bytes does, and so do 30 minutes of
   silence, or a minute of it in the middle of a line.
 - A full server tells a newcomer `ERR busy` and hangs up. It never ends a call that has sent a
-  command to make room. A `SEARCH` or `FILL` that is interrupted changes nothing.
+  whole line to make room, but it may end one that hasn't, after 5 s or sooner in a flood.
+- A `SEARCH` or `FILL` that is interrupted changes nothing.
 - Anyone who can reach the port may search. The ranges of a target's numbers are in `HELP`.

@@ -27,6 +27,9 @@ pub fn handle_connection(edit connection: listener.Connection, catalog: Frozen<C
     connection.mark_idle()  // A shutdown doesn't wait for a connection that is between requests.
     line = connection.read_line(max_line_size)
 
+    // From now on they may have work to lose, so they keep their place however slowly they type.
+    connection.evict_when_full = :never
+
     // A typo doesn't end the call, since the caller's work would go with it. That's safe while no
     // command reaches anything outside its own connection.
     request = command.parse(line) catch problem {

@@ -57,6 +57,15 @@ test "a caller who types slowly doesn't lose their order to a newcomer" with sce
   })
 }
 
+test "a connection that has sent nothing gives its place to a newcomer" with scenarios {
+  scenarios.run(serve_one_caller, () => {
+    expect send("silent", "").starts_with("OK Old Sky")
+    wait(6s)
+    expect send("newcomer", "").starts_with("OK Old Sky")
+    expect send("silent", "") == server_is_full
+  })
+}
+
 type BurstSize = Int where 1 <= it <= 8
 type Hurry = Int where 0 <= it <= 55
 
