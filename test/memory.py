@@ -1,13 +1,16 @@
 #!/usr/bin/env python3
 """Fills the built server with callers, under a limit on its memory.
 
-It may turn a newcomer away, but every caller that it greets has to get their answers.
+It may turn a newcomer away, but every caller that it lets in has to get their answers, even if
+they all do what takes the most memory, at once. A new command that keeps or builds much belongs
+in `use_the_most_memory`.
 """
 import contextlib
 import json
 import os
 import socket
 import subprocess
+import time
 
 PORT = int(os.environ["PORT"])
 FULL = "ERR busy the server is full, so call again later\n"
@@ -29,10 +32,14 @@ class Caller:
         assert line.startswith(summary), line
 
 
+def plate_id(n):
+    return f"{n:064}"  # as long as an id may be
+
+
 def plate(n):
     """They all cover the pole, and take in every year that a catalog may have."""
     glass = {"width_mm": 200, "height_mm": 100, "arcsec_per_mm": 60, "limiting_magnitude": 15}
-    return {"id": f"P{n}", "date": f"{1800 + n % 401}-01-01", "ra": 0, "dec": 90, **glass}
+    return {"id": plate_id(n), "date": f"{1800 + n % 401}-01-01", "ra": 0, "dec": 90, **glass}
 
 
 @contextlib.contextmanager
@@ -67,6 +74,40 @@ def everyone_asks(callers, line, summary):
         caller.expect(summary)
 
 
-with full_server(plates=500_000, megabytes=512) as callers:
-    assert len(callers) >= 30
-    everyone_asks(callers, "FILL", "OK order has 10 of 10 plates")
+def use_the_most_memory(callers, plates, drops):
+    """The server holds on to each of the `drops` plates that a caller drops."""
+    # To choose all the years but one takes the largest table.
+    for quota in (400, 1000):
+        everyone_asks(callers, f"QUOTA {quota}", "OK")
+        everyone_asks(callers, "FILL", f"OK order has {quota} of {quota} plates")
+
+    # Replies wait in the server while their callers don't read.
+    for caller in callers:
+        caller.send(*["ORDER"] * 40)
+    time.sleep(1)
+    for caller in callers:
+        for _ in range(40):
+            caller.expect("OK order has 1000 of 1000 plates")
+
+    for start in range(plates - drops, plates, 500):
+        for caller in callers:
+            caller.send(*(f"DROP {plate_id(n)}" for n in range(start, start + 500)))
+        for caller in callers:
+            for _ in range(500):
+                caller.expect("OK order has")
+
+    everyone_asks(callers, "FILL", f"OK order has {min(plates - drops, 1000)} of 1000 plates")
+
+
+# Each has to let in a fair number of callers, or turning everyone away would pass.
+CASES = [
+    # plates, megabytes, drops, least callers
+    (1_000, 32, 1_000, 20),
+    (17_000, 64, 17_000, 20),
+    (500_000, 512, 500, 20),
+]
+
+for plates, megabytes, drops, least in CASES:
+    with full_server(plates, megabytes) as callers:
+        assert len(callers) >= least
+        use_the_most_memory(callers, plates, drops)
