@@ -4,9 +4,12 @@
 
 import cli
 import net
+import runtime
+import settings
 import tasks
 import server/listener
-import ./catalog
+import ./capacity { Capacity }
+import ./catalog { Catalog }
 import ./talk
 
 data Options {
@@ -16,17 +19,25 @@ data Options {
 
 Options is cli.Cli { catalog as "--catalog" }
 
-// The exit code is 2 for a bad option or catalog, and 1 for any other failure.
+// The exit code is 2 for a bad option or catalog or too little memory, and 1 for any other failure.
 fn main() {
   Options { listen: address, catalog: file } = cli.read<Options>("plate-finder")
   plates = Frozen.of(catalog.load(file.path()))
+  room = capacity_for(plates)
   has_listened = listener.serve(
     address.host,
     address.port,
-    talk.options(plates),
+    talk.options(plates, room),
     port => Console.line("listening on {address.line_with_port(port)}"),
-    connection => talk.handle_connection(edit connection, plates),
+    connection => talk.handle_connection(edit connection, plates, room),
     talk.send_goodbye,
   )
   if not has_listened { tasks.quit(1) }
+}
+
+fn capacity_for(plates: Catalog) -> Capacity {
+  limit = runtime.read(:memory_limit) else Size.max_items()
+  used = runtime.read(:memory) else 0
+  capacity.plan(plates.plates.size, limit, used)
+    else fail settings.invalid("STET_MEMORY", "there's too little memory to search this catalog")
 }

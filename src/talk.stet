@@ -2,6 +2,8 @@
 import cores
 import net
 import server/listener
+import server/slots
+import ./capacity { Capacity }
 import ./catalog { Catalog }
 import ./command { Command }
 import ./reply
@@ -9,18 +11,22 @@ import ./session { Session }
 
 const max_line_size = 1024
 
-pub fn options(catalog: Catalog) -> listener.Options {
+pub fn options(catalog: Catalog, room: Capacity) -> listener.Options {
   listener.Options {
     idle_timeout: 30m,  // A person may study a plate for a while between two commands.
     read_timeout: 60s,
     shutdown_timeout: 4s,
     files_per_connection: 0,
-    // The buffers and a full order's reply, and 8 bytes for each plate that a search may find.
-    memory_per_connection: (256 << 10) + 8 * catalog.plates.size,
+    max_connections: room.calls,
+    memory_per_connection: capacity.bytes_per_call(catalog.plates.size),
   }
 }
 
-pub fn handle_connection(edit connection: listener.Connection, catalog: Frozen<Catalog>) {
+pub fn handle_connection(
+  edit connection: listener.Connection,
+  catalog: Frozen<Catalog>,
+  room: Capacity,
+) {
   var session = Session.new(catalog)
   connection.send(reply.greeting(catalog))
   loop {
@@ -39,7 +45,7 @@ pub fn handle_connection(edit connection: listener.Connection, catalog: Frozen<C
 
     if request is :search | :fill {
       connection.flush()
-      connection.send(answer_on_helper_thread(edit session, request))
+      connection.send(answer_on_helper_thread(edit session, request, room))
     } else {
       connection.send(session.answer(request))
     }
@@ -49,7 +55,7 @@ pub fn handle_connection(edit connection: listener.Connection, catalog: Frozen<C
 }
 
 // For the commands whose work grows with the catalog, so that they don't hold up other callers.
-fn answer_on_helper_thread(edit session: Session, request: Command) -> Text {
+fn answer_on_helper_thread(edit session: Session, request: Command, room: Capacity) -> Text {
   // It does just what `Session.answer` does, unless it's interrupted, which changes nothing.
   claim if result == interrupted() {
     identical(session, old session)
@@ -57,7 +63,11 @@ fn answer_on_helper_thread(edit session: Session, request: Command) -> Text {
     if answered(old session, request) returns expected { identical((session, result), expected) }
   }
 
-  (changed, text) = cores.compute(() => answered(session, request)) else return interrupted()
+  outcome = slots.run_when_free("jobs", () => room.jobs, forever, () => {
+    cores.compute(() => answered(session, request))
+  })
+
+  some(some((changed, text))) = outcome else return interrupted()
   session = changed
   text
 }

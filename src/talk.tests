@@ -2,24 +2,27 @@ import tasks
 import server/scenarios { wait, write_bytes }
 import ./helpers { plate_at, star }
 
+fn roomy() -> Capacity { capacity.plan(3, 1 << 30, 0) else panic("three plates fit") }
+
 test "a search or a fill that is interrupted changes nothing, and can be tried again" {
   plates = List.filled_by(3, at => plate_at(180.0, 0.0, "{1900 + at}-01-01", "P{at}"))
   var session = Session.new(Frozen.of(Catalog.new(plates)))
   _ = session.answer(:target(star(180.0, 0.0)))
   expect_interrupted(edit session, :search)
   expect session.answer(:list(1)).starts_with("ERR no_search")
-  expect answer_on_helper_thread(edit session, :search).starts_with("OK found 3 plates")
+  expect answer_on_helper_thread(edit session, :search, roomy()).starts_with("OK found 3 plates")
 
   for request in [Command.add("P1"), :drop("P2"), :browse(none)] { _ = session.answer(request) }
 
   expect_interrupted(edit session, :fill)
   expect session.answer(:order).ends_with("OK order has 1 of 10 plates\n")
-  expect answer_on_helper_thread(edit session, :fill).ends_with("OK order has 2 of 10 plates\n")
+  expect answer_on_helper_thread(edit session, :fill, roomy())
+    .ends_with("OK order has 2 of 10 plates\n")
 }
 
 fn expect_interrupted(edit session: Session, request: Command) {
   before = copy session
-  answer = tasks.limit_waits(0s, () => answer_on_helper_thread(edit session, request))
+  answer = tasks.limit_waits(0s, () => answer_on_helper_thread(edit session, request, roomy()))
   expect answer == "ERR busy that was interrupted and changed nothing, so try again\n"
   expect session == before
 }
@@ -30,9 +33,9 @@ fn serve_one_caller() -> u8 {
   has_listened = listener.serve(
     "127.0.0.1",
     8090,
-    listener.Options { ..options(plates), max_connections: 1 },
+    listener.Options { ..options(plates, roomy()), max_connections: 1 },
     port => Console.line("listening on 127.0.0.1:{port}"),
-    connection => handle_connection(edit connection, plates),
+    connection => handle_connection(edit connection, plates, roomy()),
     send_goodbye,
   )
   if has_listened { 0 } else { 1 }
