@@ -43,12 +43,15 @@ pub fn handle_connection(
       continue
     }
 
-    if request is :search | :fill {
+    text = if request is :search | :fill {
       connection.flush()
-      connection.send(answer_on_helper_thread(edit session, request, room))
+      answer_on_helper_thread(edit session, request, room)
     } else {
-      connection.send(session.answer(request))
+      session.answer(request)
     }
+
+    // While other callers keep memory low, the listener allows a larger send a pause of only 2 s.
+    for piece in text.bytes.chunks(32 << 10) { connection.send(piece) }
 
     if request is :quit { return }
   }
