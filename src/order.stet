@@ -1,4 +1,5 @@
 // A scanning order: the plates that a caller wants the archivist to scan.
+import bitset { BitSet }
 import ./catalog { PlateNumber }
 import ./refusal { Refusal }
 
@@ -7,7 +8,9 @@ pub type Quota = Int where 1 <= it <= 1000
 pub type Order {
   pub readonly quota: Quota = 10,
   pub readonly plates: Set<PlateNumber> = Set(),
-  pub readonly dropped: Set<PlateNumber> = Set(),  // the plates that the server mustn't choose
+  // The plates that the server mustn't choose. A caller may drop the whole catalog, so each is a
+  // bit.
+  pub readonly dropped: BitSet = BitSet.new(),
 }
   // An order never exceeds its quota.
   claim @plates.size <= @quota
@@ -39,7 +42,7 @@ pub fn Order.add(edit self, plate: PlateNumber) fails Refusal {
   if @plates.has(plate) { fail Refusal.already_ordered }
   if @room() == 0 { fail Refusal.order_full }
   @plates.add(plate)
-  @dropped.swap_remove(plate)
+  @dropped.remove(plate)
 }
 
 // The plate needn't be in the order, so that a caller can rule one out while browsing.
