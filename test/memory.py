@@ -7,6 +7,7 @@ in `use_the_most_memory`.
 """
 import contextlib
 import json
+import multiprocessing
 import os
 import socket
 import subprocess
@@ -17,8 +18,8 @@ FULL = "ERR busy the server is full, so call again later\n"
 
 
 class Caller:
-    def __init__(self):
-        self.socket = socket.create_connection(("127.0.0.1", PORT), timeout=120)
+    def __init__(self, port):
+        self.socket = socket.create_connection(("127.0.0.1", port), timeout=120)
         self.replies = self.socket.makefile()
         self.greeting = self.replies.readline()
 
@@ -37,25 +38,29 @@ def plate_id(n):
 
 
 def plate(n):
-    """They all cover the pole, and take in every year that a catalog may have."""
-    glass = {"width_mm": 200, "height_mm": 100, "arcsec_per_mm": 60, "limiting_magnitude": 15}
+    """They all cover the pole, take in every year that a catalog may have, and print long lines."""
+    glass = {"width_mm": 9999, "height_mm": 4, "arcsec_per_mm": 60, "limiting_magnitude": 46 / 3}
     return {"id": plate_id(n), "date": f"{1800 + n % 401}-01-01", "ra": 0, "dec": 90, **glass}
 
 
-@contextlib.contextmanager
-def full_server(plates, megabytes):
-    """Yields as many callers as the server lets in, each with a search that found every plate."""
-    with open("plates.json", "w") as file:
+def start(port, plates, megabytes):
+    with open(f"{port}.json", "w") as file:
         json.dump([plate(n) for n in range(plates)], file)
-    server = subprocess.Popen(
-        [os.environ["PROGRAM"], "--listen", f"127.0.0.1:{PORT}", "--catalog", "plates.json"],
+    return subprocess.Popen(
+        [os.environ["PROGRAM"], "--listen", f"127.0.0.1:{port}", "--catalog", f"{port}.json"],
         stdout=subprocess.PIPE,
         env={**os.environ, "STET_MEMORY": f"{megabytes}M"},
     )
+
+
+@contextlib.contextmanager
+def full_server(port, plates, megabytes):
+    """Yields as many callers as the server lets in, each with a search that found every plate."""
+    server = start(port, plates, megabytes)
     try:
         assert server.stdout.readline().startswith(b"listening on")
         callers = []
-        while (caller := Caller()).greeting != FULL:
+        while (caller := Caller(port)).greeting != FULL:
             assert caller.greeting.startswith("OK Old Sky"), caller.greeting
             everyone_asks([caller], "TARGET 0 90 0 0 12", "OK target set")
             callers.append(caller)
@@ -84,7 +89,7 @@ def use_the_most_memory(callers, plates, drops):
     # Replies wait in the server while their callers don't read.
     for caller in callers:
         caller.send(*["ORDER"] * 40)
-    time.sleep(1)
+    time.sleep(3)  # longer than the listener would wait in a large send, with memory low
     for caller in callers:
         for _ in range(40):
             caller.expect("OK order has 1000 of 1000 plates")
@@ -99,15 +104,28 @@ def use_the_most_memory(callers, plates, drops):
     everyone_asks(callers, "FILL", f"OK order has {min(plates - drops, 1000)} of 1000 plates")
 
 
-# Each has to let in a fair number of callers, or turning everyone away would pass.
-CASES = [
-    # plates, megabytes, drops, least callers
-    (1_000, 32, 1_000, 20),
-    (17_000, 64, 17_000, 20),
-    (500_000, 512, 500, 20),
-]
-
-for plates, megabytes, drops, least in CASES:
-    with full_server(plates, megabytes) as callers:
-        assert len(callers) >= least
+def check_a_full_server(port, plates, megabytes, drops):
+    with full_server(port, plates, megabytes) as callers:
+        assert len(callers) >= 20, "turning everyone away is no answer"
         use_the_most_memory(callers, plates, drops)
+
+
+def check_too_little_memory():
+    server = start(PORT, plates=100_000, megabytes=64)
+    try:
+        assert server.wait(timeout=60) == 2
+        assert server.stdout.read() == b""
+    finally:
+        server.kill()
+
+
+if __name__ == "__main__":
+    check_too_little_memory()
+    with multiprocessing.Pool(3) as pool:
+        cases = [
+            # port, plates, megabytes, drops
+            (PORT, 1_000, 32, 1_000),
+            (PORT + 1, 17_000, 64, 17_000),
+            (PORT + 2, 500_000, 512, 500),
+        ]
+        pool.starmap(check_a_full_server, cases)
