@@ -10,9 +10,9 @@ pub type Capacity {
 }
   claim @calls >= 1 and @jobs >= 1
 
-// The buffers and a full order's reply, and for each plate that was found, its number and whether
-// it was dropped.
-pub fn bytes_per_call(plates: Size) -> Int { (256 << 10) + 9 * plates }
+// The buffers, and the copies of a full order's reply as it's built and sent. Then for each plate
+// that was found, its number and whether it was dropped.
+pub fn bytes_per_call(plates: Size) -> Int { (640 << 10) + 9 * plates }
 
 // The table that spaces the years, a draft of the session, and the lists that a fill sorts.
 fn bytes_per_job(plates: Size) -> Int { (5 << 20) + 160 * plates }
@@ -33,4 +33,4 @@ pub fn plan(plates: Size, limit: Size, used: Size) -> Capacity? {
 }
 
 expect plan(500_000, 256 << 20, 110 << 20) is none
-expect plan(500_000, 512 << 20, 110 << 20) == Capacity { calls: 33, jobs: 1 }
+expect plan(500_000, 512 << 20, 110 << 20) == Capacity { calls: 30, jobs: 1 }
