@@ -125,7 +125,7 @@ if __name__ == "__main__":
         cases = [
             # port, plates, megabytes, drops
             (PORT, 1_000, 32, 1_000),
-            (PORT + 1, 17_000, 64, 17_000),
+            (PORT + 1, 33_000, 96, 33_000),
             (PORT + 2, 500_000, 512, 500),
         ]
         pool.starmap(check_a_full_server, cases)
