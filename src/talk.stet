@@ -43,21 +43,19 @@ pub fn handle_connection(
       continue
     }
 
-    text = if request is :search | :fill {
+    if request is :search | :fill {
       connection.flush()
-      answer_on_helper_thread(edit session, request, room)
+      connection.send(answer_on_helper_thread(edit session, request, room))
     } else {
-      session.answer(request)
+      connection.send(session.answer(request))
     }
-
-    // While other callers keep memory low, the listener allows a larger send a pause of only 2 s.
-    for piece in text.bytes.chunks(32 << 10) { connection.send(piece) }
 
     if request is :quit { return }
   }
 }
 
 // For the commands whose work grows with the catalog, so that they don't hold up other callers.
+// Only as many run at once as there's memory for.
 fn answer_on_helper_thread(edit session: Session, request: Command, room: Capacity) -> Text {
   // It does just what `Session.answer` does, unless it's interrupted, which changes nothing.
   claim if result == interrupted() {
