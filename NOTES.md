@@ -10,8 +10,12 @@
   precessed here.
 - **Is an ideal camera close enough?** A plate is taken to be a flat (gnomonic) picture of the sky,
   with no lens distortion. A star moves in a straight line, with no parallax or radial velocity.
+  For Barnard's Star, the worst case, leaving out radial velocity is about 7 arcseconds in 1894.
 - **Does a crack through the star rule a plate out?** No. The plate still covered the star, so it's
   found and marked, and the server prefers a sounder plate of the same year.
+- **Should the server take more callers than it can be sure to answer?** It doesn't. It allows
+  memory for every search to find every plate, though most find few. It could let in more, and
+  refuse a large `SEARCH` or `FILL` when memory is short.
 
 ## Rules that must always hold
 1. A search finds every plate that had my star on it on the plate's own date, and was sensitive
@@ -46,7 +50,8 @@
   a plate's rotation.
 - Commands may be in either case, but a plate's id has to match exactly.
 - An unknown command doesn't end the call. A line of over 1,024 bytes does, and so do 30 minutes of
-  silence, or a minute of it in the middle of a line.
+  silence, a minute of it in the middle of a line, or a minute of not reading a reply that is waiting.
+- A last line with no line ending isn't carried out, and gets no reply.
 - A full server tells a newcomer `ERR busy` and hangs up. It never ends a call that has sent a
   whole line to make room, but it may end one that hasn't, after 5 s or sooner in a flood.
 - A `SEARCH` or `FILL` that is interrupted changes nothing.

@@ -73,7 +73,13 @@ The server won't start on a bad record or a repeated id, and says which.
 | `width_mm`, `height_mm`, `arcsec_per_mm` | Its size and scale |
 | `limiting_magnitude` | The faintest star that it shows |
 | `rotation` | Optional. Which way its top faces, in degrees from north through east |
-| `cracks` | Optional. Each is a list of `{"x": …, "y": …}` points on the glass. One point is a chip |
+| `cracks` | Optional. Each is a list of `{"x": …, "y": …}` points, measured as a star's `x` and `y` are. One point is a chip |
+
+## Memory
+
+The server lets in only as many callers as it could answer if every search found every plate. It
+goes by `STET_MEMORY`, or else the container's or the machine's memory. With 500,000 plates, 512 MB
+takes 20 to 30 callers, and it won't start with less than about 300 MB.
 
 ## What's proved, and what's tested
 
@@ -96,7 +102,9 @@ rules in [src/rules.stet](src/rules.stet)), for every command that gets an answe
 - Within a year, `FILL` takes the best ranked plates, and the oldest of a tie. Working out a plate's
   rank, from its marks, depth and room, is only tested.
 
-It's also proved that the catalog keeps every plate that was read, unless two have the same id.
+It's also proved that the catalog keeps every plate that was read, unless two have the same id, and
+that the allowances for calls, searches and fills add up to no more than two thirds of the memory
+limit. That those allowances are enough, and that the server keeps to them, is only tested.
 
 Only tested:
 - The star's motion and its spot on the glass, against separate spherical trigonometry, including at
@@ -107,8 +115,10 @@ Only tested:
 - Reading commands and the catalog's file, and that a line that isn't understood changes nothing.
 - The text of replies, including that a printed order or page has the right plates.
 - The connection: that each line gets its reply, the timeouts, that a full server turns a newcomer
-  away, and that callers don't affect each other. The compiler does check that carrying out a
-  command reaches no shared state. The interrupted `ERR busy` is tested without a connection.
+  away and keeps a slow typist, and that callers don't affect each other. The compiler does check
+  that carrying out a command reaches no shared state. The interrupted `ERR busy` is tested without
+  a connection.
+- That a `SEARCH` or `FILL`, which runs on a copy of the session, hands back the changed copy.
 - Size: with 500,000 plates that all show the star, a search takes about 0.1 s and a fill 0.4 s.
 
 Ranges of numbers are checked as they come in. Arithmetic and indexes are checked at run time where
