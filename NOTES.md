@@ -50,7 +50,7 @@
   a plate's rotation.
 - Commands may be in either case, but a plate's id has to match exactly.
 - An unknown command doesn't end the call. A line of over 1,024 bytes does, and so do 30 minutes of
-  silence, a minute of it in the middle of a line, or a minute of not reading a reply that is waiting.
+  silence, a minute of it in the middle of a line, or a minute of leaving a long reply unread.
 - A last line with no line ending isn't carried out, and gets no reply.
 - A full server tells a newcomer `ERR busy` and hangs up. It never ends a call that has sent a
   whole line to make room, but it may end one that hasn't, after 5 s or sooner in a flood.
