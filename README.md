@@ -20,7 +20,7 @@ OK target set
 > SEARCH
 OK found 11 plates, 1894-08-24 to 1987-07-19
 > BROWSE B-1180
-plate B-1180 1904-06-11 x=81.98 y=145.48 limit=14 near_crack
+plate B-1180 1904-06-11 x=81.98 y=145.48 limit=14 scale=179 near_crack
 star ra=269.473434 dec=4.418292
 edges left=81.98 right=121.02 bottom=145.48 top=108.52
 crack distance=1.01 path=0.00,140.00;82.00,146.50;203.00,171.00
@@ -31,10 +31,10 @@ OK order has 0 of 10 plates
 OK order has 0 of 4 plates
 > FILL
 target ra=269.452083 dec=4.693333 pmra=-802 pmdec=10362 mag=9.5 epoch=2000
-plate B-0412 1894-08-24 x=112.02 y=114.74 limit=13.5
-plate R-0310 1919-06-18 x=63.47 y=55.15 limit=15
-plate R-1422 1950-07-08 x=65.96 y=87.32 limit=16
-plate S-2208 1987-07-19 x=207.15 y=159.63 limit=21
+plate B-0412 1894-08-24 x=112.02 y=114.74 limit=13.5 scale=179
+plate R-0310 1919-06-18 x=63.47 y=55.15 limit=15 scale=10
+plate R-1422 1950-07-08 x=65.96 y=87.32 limit=16 scale=10
+plate S-2208 1987-07-19 x=207.15 y=159.63 limit=21 scale=67.1
 OK order has 4 of 4 plates
 > QUIT
 OK goodbye
@@ -58,7 +58,8 @@ Every reply ends with a line that begins `OK` or `ERR code`.
 
 **Where to look.** `x` and `y` are millimeters from the plate's left and bottom edges, with the plate
 held so that the sky isn't mirrored: if north is up, east is to the left. `near_edge` and
-`near_crack` mark a star that is less than 3 mm from one.
+`near_crack` mark a star that is less than 3 mm from one. `limit` is the faintest magnitude that the
+plate shows, and `scale` is its arcseconds per millimeter.
 
 ## The catalog
 

@@ -137,8 +137,8 @@ test "a search follows the star across 0h, and leaves out shallow plates" with s
     exchange("LIST", [no_search])
     exchange("SEARCH", ["OK found 2 plates, 1900-01-01 to 2000-01-01"])
     exchange("LIST", [
-      "plate early 1900-01-01 x=9.97 y=50.00 limit=15",
-      "plate late 2000-01-01 x=130.00 y=50.00 limit=15",
+      "plate early 1900-01-01 x=9.97 y=50.00 limit=15 scale=60",
+      "plate late 2000-01-01 x=130.00 y=50.00 limit=15 scale=60",
       "OK page 1 of 1",
     ])
   })
@@ -150,7 +150,7 @@ test "a new target clears the results, and a refused one doesn't" with scenarios
     set_target("180 0 0 0 12")
     exchange("SEARCH", ["OK found 1 plate, 1900-01-01 to 1900-01-01"])
     expect send("a", "TARGET 10 91 0 0 12\n").starts_with("ERR bad_value dec is declination")
-    exchange("LIST", ["plate A1 1900-01-01 x=100.00 y=50.00 limit=15", "OK page 1 of 1"])
+    exchange("LIST", ["plate A1 1900-01-01 x=100.00 y=50.00 limit=15 scale=60", "OK page 1 of 1"])
 
     set_target("10 0 0 0 12")
     exchange("LIST", [no_search])
@@ -201,7 +201,7 @@ test "browsing shows the edges, and the cracks from nearest to farthest" with sc
   with_server(records, () => {
     _ = send("a", "TARGET 180.5 0 0 -9000 12\nSEARCH\n")
     exchange("BROWSE", [
-      "plate cracked 1900-01-01 x=70.00 y=65.00 limit=15",
+      "plate cracked 1900-01-01 x=70.00 y=65.00 limit=15 scale=60",
       "star ra=180.500000 dec=0.249992",
       "edges left=70.00 right=130.00 bottom=65.00 top=35.00",
       "crack distance=10.00 path=80.00,0.00;80.00,90.00;95.00,100.00",
@@ -209,7 +209,7 @@ test "browsing shows the edges, and the cracks from nearest to farthest" with sc
       "OK plate 1 of 2",
     ])
     exchange("NEXT", [
-      "plate whole 2000-01-01 x=70.00 y=50.00 limit=15",
+      "plate whole 2000-01-01 x=70.00 y=50.00 limit=15 scale=60",
       "star ra=180.500000 dec=0.000000",
       "edges left=70.00 right=130.00 bottom=50.00 top=50.00",
       "OK plate 2 of 2",
@@ -223,7 +223,7 @@ test "each browsed plate has its own date's position, both marks and every crack
   with_server(records, () => {
     _ = send("a", "TARGET 180 0 0 3600 12\nSEARCH\n")
     exchange("BROWSE last", [
-      "plate last 2000-01-01 x=100.00 y=98.00 limit=15 near_edge near_crack",
+      "plate last 2000-01-01 x=100.00 y=98.00 limit=15 scale=60 near_edge near_crack",
       "star ra=180.000000 dec=0.000000",
       "edges left=100.00 right=100.00 bottom=98.00 top=2.00",
       "crack distance=1.00 path=100.00,97.00",
@@ -276,8 +276,8 @@ test "an order refuses a repeat, and a plate over its quota" with scenarios {
     expect ask("QUOTA 1") == "over_quota"
     exchange("ORDER", [
       "target ra=180.000000 dec=0.000000 pmra=0 pmdec=0 mag=12 epoch=2000",
-      "plate P1900 1900-06-01 x=100.00 y=50.00 limit=15",
-      "plate P1902 1902-06-01 x=100.00 y=50.00 limit=15",
+      "plate P1900 1900-06-01 x=100.00 y=50.00 limit=15 scale=60",
+      "plate P1902 1902-06-01 x=100.00 y=50.00 limit=15 scale=60",
       "OK order has 2 of 2 plates",
     ])
 
@@ -352,9 +352,9 @@ test "within a year the server prefers sound glass, then depth, then room" with 
 
     expect ask("FILL") == ""
     expect send("a", "LIST\n").lines().first_items(3) == [
-      "plate chipped 1900-01-01 x=100.00 y=50.00 limit=18 near_crack",
-      "plate edge 1900-02-01 x=100.00 y=2.00 limit=17 near_edge",
-      "plate off-center 1900-03-01 x=100.00 y=20.00 limit=15",
+      "plate chipped 1900-01-01 x=100.00 y=50.00 limit=18 scale=60 near_crack",
+      "plate edge 1900-02-01 x=100.00 y=2.00 limit=17 scale=60 near_edge",
+      "plate off-center 1900-03-01 x=100.00 y=20.00 limit=15 scale=60",
     ]
   })
 }

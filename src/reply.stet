@@ -135,7 +135,7 @@ fn target_line(target: Target) -> Text {
 fn plate_line(sighting: Sighting) -> Text {
   Sighting { plate: glass, spot } = sighting
   var line = "plate {glass.id} {glass.date} x={mm(spot.x)} y={mm(spot.y)}"
-  line.add(" limit={glass.limiting_magnitude}")
+  line.add(" limit={glass.limiting_magnitude} scale={glass.arcsec_per_mm}")
   if sighting.is_near_edge() { line.add(" near_edge") }
   if sighting.is_near_crack() { line.add(" near_crack") }
   line

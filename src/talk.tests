@@ -100,7 +100,7 @@ test "a full server answers a caller the same, however they pace their typing" (
       "ERR bad_value mag is the expected magnitude, from -30 to 30",
       "OK order has 1 of 2 plates",
       "target ra=180.000000 dec=0.000000 pmra=0 pmdec=0 mag=12 epoch=2000",
-      "plate A1 1900-01-01 x=100.00 y=50.00 limit=15",
+      "plate A1 1900-01-01 x=100.00 y=50.00 limit=15 scale=60",
       "OK order has 1 of 2 plates",
       "OK goodbye",
     ]
