@@ -49,6 +49,7 @@ OK goodbye
 | `QUOTA count` | Sets how many plates the order may have, from 1 to 1000. It starts at 10 |
 | `ADD [plate]`, `DROP [plate]` | Puts a plate in the order, or keeps it out. The default is the one being browsed |
 | `FILL` | Fills the rest of the order, spread across the years, and prints it |
+| `UNFILL` | Takes out every plate that a `FILL` chose, without dropping it. To keep one, `ADD` it first |
 | `ORDER` | Prints the order. The server doesn't save it, so pass this to the archivist |
 | `HELP`, `QUIT` | |
 

@@ -13,6 +13,7 @@ pub type Command =
   | add(id: Text?)
   | drop(id: Text?)
   | fill
+  | unfill
   | order
   | help
   | quit
@@ -30,6 +31,7 @@ table Verb | arguments: Str                  | purpose: Str {
   add      | "[plate]"                       | "put a plate in the order"
   drop     | "[plate]"                       | "take a plate out of the order, and keep it out"
   fill     | ""                              | "fill the order with plates that are spread across the years"
+  unfill   | ""                              | "take out the plates that FILL chose, unless you have since added them"
   order    | ""                              | "print the order, with where to look on each plate"
   help     | ""                              | "list the commands"
   quit     | ""                              | "end the call"
@@ -76,6 +78,7 @@ pub fn parse(line: [u8]) -> Command fails ParseError {
     (:drop, []) => :drop(none)
     (:drop, [id]) => :drop(id)
     (:fill, []) => :fill
+    (:unfill, []) => :unfill
     (:order, []) => :order
     (:help, []) => :help
     (:quit, []) => :quit

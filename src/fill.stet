@@ -21,7 +21,7 @@ pub fn fill(edit order: Order, candidates: [Candidate]) {
   proved require candidates.all_distinct(candidate => candidate.plate)
 
   // It keeps what the caller decided.
-  claim order.quota == old order.quota
+  claim order.quota == old order.quota and identical(order.added, old order.added)
   claim every plate: PlateNumber { order.dropped.has(plate) == (old order.dropped).has(plate) }
   claim every plate in old order.plates { order.plates.has(plate) }
   claim every plate in order.plates {
@@ -74,7 +74,7 @@ pub fn fill(edit order: Order, candidates: [Candidate]) {
     }
 
     if order.room() == 0 { break }
-    order.add(turn.candidate.plate) catch _ { panic("a spare plate is in the queue once") }
+    order.choose(turn.candidate.plate)
   }
 }
 

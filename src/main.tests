@@ -334,6 +334,28 @@ test "the server fills an order, and replaces a plate that is dropped" with scen
   })
 }
 
+test "UNFILL takes out what every fill chose, unless it has since been added" with scenarios {
+  with_server(yearly_records(5), () => {
+    call("a")
+    expect ask("UNFILL") == "no_target"
+    _ = send("a", "TARGET 180 0 0 0 12\nSEARCH\nQUOTA 2\nADD P1901\nDROP P1903\nBROWSE\n")
+    exchange("UNFILL", ["OK order has 1 of 2 plates"])
+    expect ask("FILL") == "P1901 P1904"
+    exchange("QUOTA 4", ["OK order has 2 of 4 plates"])
+    expect ask("FILL") == "P1900 P1901 P1902 P1904"
+    exchange("ADD P1902", ["OK order has 4 of 4 plates"])
+    expect ask("ADD P1902") == "already_ordered"
+    expect ask("ADD P1903") == "order_full"
+
+    exchange("UNFILL", ["OK order has 2 of 4 plates"])
+    expect ask("ORDER") == "P1901 P1902"
+    expect ask("NEXT") == "P1901"
+    exchange("QUOTA 5", ["OK order has 2 of 5 plates"])
+    expect ask("FILL") == "P1900 P1901 P1902 P1904"
+    exchange("UNFILL all", ["ERR usage UNFILL"])
+  })
+}
+
 test "within a year the server prefers sound glass, then depth, then room" with scenarios {
   chip = `,"cracks":[[{"x":101,"y":50}]]`
   records = [

@@ -8,12 +8,16 @@ pub type Quota = Int where 1 <= it <= 1000
 pub type Order {
   pub readonly quota: Quota = 10,
   pub readonly plates: Set<PlateNumber> = Set(),
+  // Those that the caller asked for. The server chose the rest.
+  pub readonly added: Set<PlateNumber> = Set(),
   // The plates that the server mustn't choose. A caller may drop the whole catalog, so each is a
   // bit.
   pub readonly dropped: BitSet = BitSet.new(),
 }
   // An order never exceeds its quota.
   claim @plates.size <= @quota
+  // A plate that was added is in the order.
+  claim every plate in @added { @plates.has(plate) }
 
 pub fn Order.new() -> Order { Order {} }
 
@@ -28,21 +32,43 @@ pub fn Order.set_quota(edit self, quota: Quota) fails Refusal {
   @quota = quota
 }
 
+// A plate that the server chose becomes the caller's own, and needs no more room.
 pub fn Order.add(edit self, plate: PlateNumber) fails Refusal {
-  claim fails == ((old @plates).has(plate) or old @plates.size == @quota)
+  claim fails
+    == ((old @added).has(plate) or (not (old @plates).has(plate) and old @plates.size == @quota))
+
   claim if fails { identical(self, old self) }
   claim every other: PlateNumber {
     @plates.has(other) == ((old @plates).has(other) or (succeeds and other == plate))
   }
 
   claim every other: PlateNumber {
+    @added.has(other) == ((old @added).has(other) or (succeeds and other == plate))
+  }
+
+  claim every other: PlateNumber {
     @dropped.has(other) == ((old @dropped).has(other) and (fails or other != plate))
   }
 
-  if @plates.has(plate) { fail Refusal.already_ordered }
-  if @room() == 0 { fail Refusal.order_full }
+  if @added.has(plate) { fail Refusal.already_ordered }
+  if not @plates.has(plate) and @room() == 0 { fail Refusal.order_full }
   @plates.add(plate)
+  @added.add(plate)
   @dropped.remove(plate)
+}
+
+// Puts in a plate of the server's choice.
+pub fn Order.choose(edit self, plate: PlateNumber) {
+  require @room() > 0 and not @plates.has(plate)
+
+  @plates.add(plate)
+}
+
+// Takes out all that the server chose. They aren't dropped, so it may choose them again.
+pub fn Order.unfill(edit self) {
+  claim every plate: PlateNumber { @plates.has(plate) == (old @added).has(plate) }
+
+  @plates.retain(plate => @added.has(plate))
 }
 
 // The plate needn't be in the order, so that a caller can rule one out while browsing.
@@ -53,6 +79,7 @@ pub fn Order.drop(edit self, plate: PlateNumber) {
   }
 
   @plates.swap_remove(plate)
+  @added.swap_remove(plate)
   @dropped.add(plate)
 }
 

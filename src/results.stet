@@ -24,8 +24,7 @@ pub type Results {
 
 pub fn search(catalog: Frozen<Catalog>, target: Target) -> Results {
   claim identical(result.catalog, catalog) and identical(result.target, target)
-  claim result.order.plates.is_empty() and result.order.dropped.is_empty()
-  claim result.order.quota == 10 and result.cursor is none
+  claim rules.is_fresh(result)
 
   var found = List<PlateNumber>()
   for number, plate in catalog.plates {
@@ -158,6 +157,12 @@ pub fn Results.fill(edit self) {
 
   prove rules.serves_each_year(old self, @order)
   prove rules.takes_the_best(old self, @order)
+}
+
+pub fn Results.unfill(edit self) {
+  claim rules.is_carried_out(old self, :unfill, self)
+
+  @order.unfill()
 }
 
 fn Results.best_first(self) -> List<Candidate> {

@@ -24,10 +24,13 @@ pub spec fn refusal(results: Results, command: Command) -> Refusal? {
     :browse(id) | :drop(id) => refusal_of_plate(results, id)
     :add(id) => {
       if refusal_of_plate(results, id) is some(reason) { return reason }
-      if named(results, id) is some(plate) and order.plates.has(plate) { return :already_ordered }
+      if named(results, id) is some(plate) and order.plates.has(plate) {
+        return if order.added.has(plate) { :already_ordered } else { none }
+      }
+
       if order.plates.size == order.quota { :order_full } else { none }
     }
-    :target(_) | :search | :fill | :order | :help | :quit => none
+    :target(_) | :search | :fill | :unfill | :order | :help | :quit => none
   }
 }
 
@@ -56,6 +59,7 @@ spec fn named(results: Results, id: Text?) -> PlateNumber? {
 pub spec fn is_fresh(results: Results) -> Bool {
   order = results.order
   order.plates.is_empty()
+    and order.added.is_empty()
     and order.dropped.is_empty()
     and order.quota == 10
     and results.cursor is none
@@ -85,6 +89,7 @@ spec fn is_ordered(before: Results, command: Command, order: Order) -> Bool {
   match command {
     :quota(quota) => order.quota == quota
       and identical(order.plates, was.plates)
+      and identical(order.added, was.added)
       and identical(order.dropped, was.dropped)
     :add(id) => named(before, id) is some(plate) and is_decided(was, order, plate, is_wanted: true)
     :drop(id) =>
@@ -93,25 +98,33 @@ spec fn is_ordered(before: Results, command: Command, order: Order) -> Bool {
       and leaves_no_place(before, order)
       and serves_each_year(before, order)
       and takes_the_best(before, order)
+    :unfill => order.quota == was.quota
+      and identical(order.added, was.added)
+      and identical(order.dropped, was.dropped)
+      and every plate: PlateNumber { order.plates.has(plate) == was.added.has(plate) }
     else => identical(order, was)
   }
 }
 
-// The plate is now in the order or else dropped, and all the others are as they were.
+// The plate is now added or else dropped, and all the others are as they were.
 spec fn is_decided(was: Order, order: Order, plate: PlateNumber, is_wanted: Bool) -> Bool {
   order.quota == was.quota and every other: PlateNumber {
     if other == plate {
-      order.plates.has(other) == is_wanted and order.dropped.has(other) != is_wanted
+      order.plates.has(other) == is_wanted
+        and order.added.has(other) == is_wanted
+        and order.dropped.has(other) != is_wanted
     } else {
       order.plates.has(other) == was.plates.has(other)
+        and order.added.has(other) == was.added.has(other)
         and order.dropped.has(other) == was.dropped.has(other)
     }
   }
 }
 
-// A fill keeps the plates that the caller added, and leaves out those that they dropped.
+// A fill keeps the plates that are there, and leaves out those that the caller dropped. What it
+// chooses doesn't count as added.
 pub spec fn keeps_choices(was: Order, order: Order) -> Bool {
-  order.quota == was.quota and every plate: PlateNumber {
+  order.quota == was.quota and identical(order.added, was.added) and every plate: PlateNumber {
     order.dropped.has(plate) == was.dropped.has(plate)
       and if was.plates.has(plate) {
         order.plates.has(plate)

@@ -107,6 +107,10 @@ fn Session.run(edit self, command: Command) -> Text fails Refusal {
       @results().fill()
       reply.whole_order(@results())
     }
+    :unfill => {
+      @results().unfill()
+      reply.order_changed(@results().order)
+    }
     :order => reply.whole_order(@results())
   }
 }

@@ -4,7 +4,7 @@ import ./helpers { plate_at, star }
 // and 6 show the one at the pole.
 type Number = Int where 0 <= it <= 6
 type SmallQuota = Int where 1 <= it <= 6
-type Step = retarget(at_pole: Bool) | quota(SmallQuota) | add(Number) | drop(Number) | fill
+type Step = retarget(at_pole: Bool) | quota(SmallQuota) | add(Number) | drop(Number) | fill | unfill
 
 fn small_catalog() -> Frozen<Catalog> {
   years = [1900, 1900, 1920, 1950, 1950, 1910, 1930]
@@ -16,7 +16,13 @@ fn small_catalog() -> Frozen<Catalog> {
 }
 
 // What a caller would note down from the replies.
-type Model { found: List<Int>, quota: Int = 10, ordered: List<Int> = [], dropped: List<Int> = [] }
+type Model {
+  found: List<Int>,
+  quota: Int = 10,
+  ordered: List<Int> = [],
+  filled: List<Int> = [],  // those in the order that are there by a fill's choice
+  dropped: List<Int> = [],
+}
 
 fn Session.retarget(edit self, at_pole: Bool) -> Model {
   _ = @answer(:target(star(0.0, if at_pole { 90.0 } else { 0.0 })))
@@ -44,7 +50,8 @@ test "the printed order agrees with a plain list" (steps: List<Step>) {
       }
       :add(n) => {
         fits = model.found.has(n) and not model.ordered.has(n) and model.ordered.size < model.quota
-        expect session.accepts(:add("{n}")) == fits
+        expect session.accepts(:add("{n}")) == (fits or model.filled.has(n))
+        model.filled.retain(other => other != n)
         if fits {
           model.ordered.push(n)
           model.dropped.retain(other => other != n)
@@ -53,6 +60,7 @@ test "the printed order agrees with a plain list" (steps: List<Step>) {
       :drop(n) => {
         expect session.accepts(:drop("{n}")) == model.found.has(n)
         model.ordered.retain(other => other != n)
+        model.filled.retain(other => other != n)
         model.dropped.push(n)
       }
       :fill => {
@@ -61,7 +69,13 @@ test "the printed order agrees with a plain list" (steps: List<Step>) {
         chosen = usable.filter(n => session.printed_order().has(n))
         expect chosen.size == min(model.quota, usable.size)
         expect model.ordered.all(n => chosen.has(n))
+        model.filled += chosen.filter(n => not model.ordered.has(n))
         model.ordered = chosen
+      }
+      :unfill => {
+        expect session.accepts(:unfill)
+        model.ordered.retain(n => not model.filled.has(n))
+        model.filled.clear()
       }
     }
 
