@@ -69,6 +69,14 @@ pub fn Plate.shows(self, target: Target) -> Bool {
   target.magnitude <= @limiting_magnitude and @locate(target) is not none
 }
 
+// How far the plate's limit is beyond the target's magnitude, to the nearest thousandth.
+pub fn Plate.depth(self, target: Target) -> F64 {
+  // The first rounding takes off the floats' error, which would otherwise decide which way a half
+  // goes.
+  trillionths = ((@limiting_magnitude - target.magnitude) * 1e12).round()
+  (trillionths / 1e9).round() / 1000.0
+}
+
 // A plate that shows the target, and where to look on it.
 pub data Sighting { plate: read Plate, spot: Point }
 
@@ -86,6 +94,11 @@ pub fn Sighting.margins(self) -> Margins {
 fn Sighting.distance_to_edge(self) -> F64 {
   Margins { left, right, bottom, top } = @margins()
   min(min(left, right), min(bottom, top))
+}
+
+pub fn Sighting.is_clear_by(self, least_mm: F64) -> Bool {
+  @distance_to_edge() >= least_mm
+    and @plate.cracks.all(crack => distance_to_crack(@spot, crack) >= least_mm)
 }
 
 // Any closer to an edge or a crack, and the star's image may be spoiled.
