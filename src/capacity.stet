@@ -10,8 +10,8 @@ pub type Capacity {
 }
   claim @calls >= 1 and @jobs >= 1
 
-// The buffers, and the copies of a full order's reply as it's built and sent. Then for each plate
-// that was found, its number and whether it was dropped.
+// The buffers, and the copies of a full order's reply as it's built and sent. Then for each plate,
+// its number if it passes, and whether it was found and whether it was dropped.
 pub fn bytes_per_call(plates: Size) -> Int { (640 << 10) + 9 * plates }
 
 // The table that spaces the years, a draft of the session, and the lists that a fill sorts.

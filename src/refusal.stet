@@ -5,6 +5,7 @@ pub table Refusal | explanation: Str {
   no_page         | "the list has no such page"
   unknown_plate   | "the catalog has no plate with that id"
   not_found       | "that plate missed the target, or wasn't sensitive enough"
+  filtered        | "that plate was found, but doesn't pass the filter"
   not_browsing    | "no plate is being shown, so send BROWSE"
   no_more         | "there are no more plates that way"
   already_ordered | "that plate is in the order"

@@ -70,9 +70,9 @@ pub fn target_set(target: Target) -> Text {
 pub fn searched(results: Results) -> Text {
   claim not is_error(result)
 
-  summary = "found {plate_count(results.found.size)}"
-  first = results.catalog.plates[results.found.first() else return ok(summary)]
-  last = results.catalog.plates[results.found[results.found.size - 1]]
+  summary = "found {plate_count(results.found.count())}"
+  first = results.catalog.plates[results.found.first_from(0) else return ok(summary)]
+  last = results.catalog.plates[results.found.last() else panic("there's a first")]
   ok("{summary}, {first.date} to {last.date}")
 }
 
@@ -93,7 +93,7 @@ pub fn browsed(results: Results) -> Text fails Refusal {
   claim if succeeds { not is_error(result) }
 
   position = results.position()
-  sighting = results.sighting(results.found[position])
+  sighting = results.sighting(results.passing[position])
   Sighting { plate: glass, spot } = sighting
   star = sky.position_of(results.target.direction_on(glass.date))
   Margins { left, right, bottom, top } = sighting.margins()
@@ -104,7 +104,7 @@ pub fn browsed(results: Results) -> Text fails Refusal {
   ]
   cracks = glass.cracks.sorted_by(crack => plate.distance_to_crack(spot, crack))
   ok(
-    "plate {position + 1} of {results.found.size}",
+    "plate {position + 1} of {results.passing.size}",
     lines + cracks.map(crack => crack_line(spot, crack)),
   )
 }

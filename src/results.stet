@@ -1,6 +1,8 @@
 // What a search found for one target, the caller's place in it, and the order made from it.
+import bitset { BitSet }
 import ./catalog { Catalog, PlateNumber }
 import ./fill { Candidate }
+import ./filter { Filter }
 import ./order { Order, Quota }
 import ./plate { Sighting }
 import ./refusal { Refusal }
@@ -10,15 +12,26 @@ import ./sky { Target }
 pub type Results {
   pub readonly catalog: Frozen<Catalog>,
   pub readonly target: Target,
-  pub readonly found: List<PlateNumber>,
+  // These are bits, so that a call holds only one list that can be as long as the catalog.
+  pub readonly found: BitSet,
+  pub readonly filter: Filter = Filter {},
+  pub readonly passing: List<PlateNumber>,
   pub readonly order: Order,
-  pub readonly cursor: Size? = none,  // the position in `found` of the plate that is being browsed
+  // the position in `passing` of the plate that is being browsed
+  pub readonly cursor: Size? = none,
 }
-  // These are exactly the plates that show the target, each once, in the catalog's order.
-  claim every number in @found { number < @catalog.plates.size }
+  // Exactly the plates that show the target are found.
+  claim every number: Int {
+    if @found.has(number) { 0 <= number < @catalog.plates.size }
+  }
   claim every number, plate in @catalog.plates { @found.has(number) == plate.shows(@target) }
-  claim every later in 1..@found.size { @found[later - 1] < @found[later] }
-  claim if @cursor is some(at) { at < @found.size }
+  // Exactly those of them that meet the filter pass, each once, in the catalog's order.
+  claim every number in @passing { @found.has(number) }
+  claim every number, plate in @catalog.plates {
+    @passing.has(number) == (@found.has(number) and @filter.passes(plate, @target))
+  }
+  claim every later in 1..@passing.size { @passing[later - 1] < @passing[later] }
+  claim if @cursor is some(at) { at < @passing.size }
   // Only a plate that was found for this target can be ordered.
   claim every number in @order.plates { @found.has(number) }
 
@@ -31,7 +44,7 @@ pub fn search(catalog: Frozen<Catalog>, target: Target) -> Results {
     if plate.shows(target) { found.push(number) }
   }
 
-  Results { catalog, target, found, order: Order.new() }
+  Results { catalog, target, found: BitSet.of(found), passing: found, order: Order.new() }
 }
 
 pub fn Results.sighting(self, number: PlateNumber) -> Sighting {
@@ -48,27 +61,31 @@ pub fn Results.rank(self, number: PlateNumber) -> (Bool, F64, F64) {
 
 const page_size = 20
 
-// With nothing found, there's one empty page.
-pub fn Results.page_count(self) -> Int { max(@found.size.ceil_div(page_size), 1) }
+// With no plate passing, there's one empty page.
+pub fn Results.page_count(self) -> Int { max(@passing.size.ceil_div(page_size), 1) }
 
 // Pages are counted from 1.
 pub fn Results.page(self, page: Int) -> [PlateNumber] fails Refusal {
   // Each page carries on from the one before, so no plate is skipped or listed twice.
   claim if succeeds {
-    result == @found[20 * (page - 1)..min(20 * page, @found.size)]
+    result == @passing[20 * (page - 1)..min(20 * page, @passing.size)]
   }
 
   if not (1 <= page <= @page_count()) { fail Refusal.no_page }
-  @found[(page - 1) * page_size..].first_items(page_size)
+  @passing[(page - 1) * page_size..].first_items(page_size)
 }
 
-// Where in `found` the plate with this id is.
-fn Results.position_of(self, id: Str) -> Size fails Refusal {
+fn Results.found_plate(self, id: Str) -> PlateNumber fails Refusal {
   number = @catalog.number_of(id) else fail Refusal.unknown_plate
-  @found.find(number) else fail Refusal.not_found
+  if @found.has(number) { number } else { fail Refusal.not_found }
 }
 
-// Where in `found` the plate that is being browsed is.
+// Where in `passing` the plate with this id is.
+fn Results.position_of(self, id: Str) -> Size fails Refusal {
+  @passing.find(@found_plate(id)) else fail Refusal.filtered
+}
+
+// Where in `passing` the plate that is being browsed is.
 pub fn Results.position(self) -> Size fails Refusal { @cursor else fail Refusal.not_browsing }
 
 // With no id, it begins at the oldest plate.
@@ -103,7 +120,7 @@ pub fn Results.previous(edit self) fails Refusal {
 }
 
 fn Results.move_to(edit self, position: Int) fails Refusal {
-  if not (0 <= position < @found.size) { fail Refusal.no_more }
+  if not (0 <= position < @passing.size) { fail Refusal.no_more }
   @cursor = position
 }
 
@@ -111,7 +128,7 @@ fn Results.move_to(edit self, position: Int) fails Refusal {
 fn Results.named(self, id: Text?) -> PlateNumber fails Refusal {
   claim if succeeds { @found.has(result) }
 
-  @found[if id is some(given) { @position_of(given) } else { @position() }]
+  if id is some(given) { @found_plate(given) } else { @passing[@position()] }
 }
 
 pub fn Results.set_quota(edit self, quota: Quota) fails Refusal {
@@ -166,13 +183,13 @@ pub fn Results.unfill(edit self) {
 }
 
 fn Results.best_first(self) -> List<Candidate> {
-  // Every plate that was found is offered, under its own year.
-  claim every number in @found {
+  // Every plate that passes is offered, under its own year.
+  claim every number in @passing {
     any candidate in result { candidate.plate == number }
   }
 
   claim every candidate in result {
-    @found.has(candidate.plate) and candidate.year == @catalog.plates[candidate.plate].date.year
+    @passing.has(candidate.plate) and candidate.year == @catalog.plates[candidate.plate].date.year
   }
 
   // Each is offered once, and the better of two comes first.
@@ -183,7 +200,7 @@ fn Results.best_first(self) -> List<Candidate> {
     }
   }
 
-  var ranked = @found.map(number => (@rank(number), number))
+  var ranked = @passing.map(number => (@rank(number), number))
   spec by_age = ranked
   prove every later in 0..by_age.size {
     every earlier in 0..later { by_age[earlier].1 < by_age[later].1 }

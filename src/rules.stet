@@ -4,6 +4,7 @@
 // shares with that code is a plate's rank, which is tested.
 import ./catalog { PlateNumber }
 import ./command { Command }
+import ./filter { Filter }
 import ./order { Order }
 import ./refusal { Refusal }
 import ./results { Results }
@@ -12,16 +13,24 @@ import ./results { Results }
 pub spec fn refusal(results: Results, command: Command) -> Refusal? {
   order = results.order
   match command {
-    :list(page) => if page == 1 or 0 < 20 * (page - 1) < results.found.size {
+    :list(page) => if page == 1 or 0 < 20 * (page - 1) < results.passing.size {
       none
     } else {
       :no_page
     }
-    :browse(none) => if results.found.is_empty() { :no_more } else { none }
-    :next => refusal_at_end(results, results.found.size - 1)
+    :browse(none) => if results.passing.is_empty() { :no_more } else { none }
+    :next => refusal_at_end(results, results.passing.size - 1)
     :previous => refusal_at_end(results, 0)
     :quota(quota) => if quota < order.plates.size { :over_quota } else { none }
-    :browse(id) | :drop(id) => refusal_of_plate(results, id)
+    :browse(id) => {
+      if refusal_of_plate(results, id) is some(reason) { return reason }
+      if named(results, id) is some(plate) and results.passing.has(plate) {
+        none
+      } else {
+        :filtered
+      }
+    }
+    :drop(id) => refusal_of_plate(results, id)
     :add(id) => {
       if refusal_of_plate(results, id) is some(reason) { return reason }
       if named(results, id) is some(plate) and order.plates.has(plate) {
@@ -52,7 +61,7 @@ spec fn named(results: Results, id: Text?) -> PlateNumber? {
     return results.catalog.plates.find_where(plate => plate.id == given)
   }
 
-  results.found.get(try results.cursor)
+  results.passing.get(try results.cursor)
 }
 
 // How a target's first search leaves things. Which plates it finds is a claim on Results.
@@ -62,6 +71,7 @@ pub spec fn is_fresh(results: Results) -> Bool {
     and order.added.is_empty()
     and order.dropped.is_empty()
     and order.quota == 10
+    and results.filter == Filter {}
     and results.cursor is none
 }
 
@@ -69,7 +79,9 @@ pub spec fn is_fresh(results: Results) -> Bool {
 pub spec fn is_carried_out(before: Results, command: Command, after: Results) -> Bool {
   identical(after.catalog, before.catalog)
     and identical(after.target, before.target)
-    and after.found == before.found
+    and identical(after.found, before.found)
+    and identical(after.filter, before.filter)
+    and after.passing == before.passing
     and is_browsed(before, command, after.cursor)
     and is_ordered(before, command, after.order)
 }
@@ -77,7 +89,7 @@ pub spec fn is_carried_out(before: Results, command: Command, after: Results) ->
 spec fn is_browsed(before: Results, command: Command, cursor: Size?) -> Bool {
   match command {
     :browse(none) => cursor == 0
-    :browse(id) => cursor is some(at) and before.found.get(at) == named(before, id)
+    :browse(id) => cursor is some(at) and before.passing.get(at) == named(before, id)
     :next => before.cursor is some(from) and cursor is some(at) and at == from + 1
     :previous => before.cursor is some(from) and cursor is some(at) and at == from - 1
     else => cursor == before.cursor
@@ -95,6 +107,7 @@ spec fn is_ordered(before: Results, command: Command, order: Order) -> Bool {
     :drop(id) =>
       named(before, id) is some(plate) and is_decided(was, order, plate, is_wanted: false)
     :fill => keeps_choices(was, order)
+      and chooses_only_passing(before, order)
       and leaves_no_place(before, order)
       and serves_each_year(before, order)
       and takes_the_best(before, order)
@@ -134,22 +147,25 @@ pub spec fn keeps_choices(was: Order, order: Order) -> Bool {
   }
 }
 
-// No place stays empty that a plate could take.
+spec fn chooses_only_passing(before: Results, order: Order) -> Bool {
+  every plate in order.plates { before.order.plates.has(plate) or before.passing.has(plate) }
+}
+
+// No place stays empty that a usable plate could take.
 pub spec fn leaves_no_place(before: Results, order: Order) -> Bool {
   order.plates.size == order.quota
-    or every plate in before.found { order.plates.has(plate) or before.order.dropped.has(plate) }
+    or every plate in before.passing { order.plates.has(plate) or before.order.dropped.has(plate) }
 }
 
 // A fill only gives a year a second plate if every year with a usable plate has one.
 pub spec fn serves_each_year(before: Results, order: Order) -> Bool {
-  every chosen in before.found {
-    every twin in before.found {
+  every chosen in before.passing {
+    every twin in order.plates {
       if twin != chosen
           and year_of(before, twin) == year_of(before, chosen)
-          and order.plates.has(twin)
           and order.plates.has(chosen)
           and not before.order.plates.has(chosen) {
-        every other in before.found {
+        every other in before.passing {
           before.order.dropped.has(other) or has_year(before, order, year_of(before, other))
         }
       }
@@ -159,8 +175,8 @@ pub spec fn serves_each_year(before: Results, order: Order) -> Bool {
 
 // Within a year, a fill takes no plate while it leaves a usable one that is better.
 pub spec fn takes_the_best(before: Results, order: Order) -> Bool {
-  every chosen in before.found {
-    every left in before.found {
+  every chosen in before.passing {
+    every left in before.passing {
       if year_of(before, left) == year_of(before, chosen)
           and order.plates.has(chosen)
           and not before.order.plates.has(chosen)
@@ -177,7 +193,7 @@ pub spec fn year_of(results: Results, plate: PlateNumber) -> Int? {
 }
 
 pub spec fn has_year(results: Results, order: Order, year: Int?) -> Bool {
-  any plate in results.found { order.plates.has(plate) and year_of(results, plate) == year }
+  any plate in order.plates { year_of(results, plate) == year }
 }
 
 // A lower rank is better, and of two plates that are as good, the older is.
