@@ -42,13 +42,14 @@ OK goodbye
 
 | Command | What it does |
 |-|-|
-| `TARGET ra dec pmra pmdec mag [epoch]` | Sets the star, and clears the earlier results and order |
+| `TARGET ra dec pmra pmdec mag [epoch]` | Sets the star, and clears the earlier results, filter and order |
 | `SEARCH` | Finds the plates that covered the star and were sensitive enough |
-| `LIST [page]` | Lists them, oldest first, 20 to a page |
+| `FILTER [kind value]` | Sets a condition that they have to pass, as below |
+| `LIST [page]` | Lists those that pass, oldest first, 20 to a page |
 | `BROWSE [plate]`, `NEXT`, `PREV` | Shows one, with the star's distance from each edge and crack |
 | `QUOTA count` | Sets how many plates the order may have, from 1 to 1000. It starts at 10 |
 | `ADD [plate]`, `DROP [plate]` | Puts a plate in the order, or keeps it out. The default is the one being browsed |
-| `FILL` | Fills the rest of the order, spread across the years, and prints it |
+| `FILL` | Fills the rest of the order with plates that pass, spread across the years, and prints it |
 | `UNFILL` | Takes out every plate that a `FILL` chose, without dropping it. To keep one, `ADD` it first |
 | `ORDER` | Prints the order. The server doesn't save it, so pass this to the archivist |
 | `HELP`, `QUIT` | |
@@ -61,6 +62,27 @@ Every reply ends with a line that begins `OK` or `ERR code`.
 held so that the sky isn't mirrored: if north is up, east is to the left. `near_edge` and
 `near_crack` mark a star that is less than 3 mm from one. `limit` is the faintest magnitude that the
 plate shows, and `scale` is its arcseconds per millimeter.
+
+## Filters
+
+`FILTER` sets one condition, in place of any earlier one of its kind. A found plate passes when it
+meets them all, and the bounds are inclusive.
+
+| Condition | A plate passes if |
+|-|-|
+| `FILTER dates FROM TO` | its date is in that range. Each bound is a date, as `1934-12-13`, or a whole year, from 1800 to 2200 |
+| `FILTER depth D` | its limit less the star's magnitude, to the nearest thousandth, is at least D, from 0 to 60 |
+| `FILTER scale S` | it has at most S arcseconds per millimeter, from 0.01 to 100000 |
+| `FILTER clear C` | the star is at least C millimeters from every edge and crack, from 0 to 10000 |
+
+`FILTER scale off`, and likewise for each kind, removes one condition, and `FILTER off` removes them
+all. `FILTER` alone changes nothing. Each form replies with the conditions and the count:
+
+    filter dates=1904-07-02..1938-12-31 depth=6 scale=60 clear=3
+    OK passing 2 of 11
+
+`LIST`, `BROWSE`, `NEXT` and `PREV` see only the plates that pass, and `FILL` chooses no other.
+`BROWSE` of a found plate that doesn't pass is `ERR filtered`, but `ADD` and `DROP` take its id.
 
 ## The catalog
 

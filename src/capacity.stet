@@ -1,12 +1,12 @@
 // How many callers the server has memory for, if every search finds every plate.
 //
 // Near the process's limit, the runtime ends whichever call asks for more. So the server only lets
-// in callers that it can answer, and has their searches and fills take turns. The sizes here were
-// measured, and test/memory.py tries them.
+// in callers that it can answer, and has their searches, filters and fills take turns. The sizes
+// here were measured, and test/memory.py tries them.
 
 pub type Capacity {
   pub readonly calls: Int,  // that are open at once
-  pub readonly jobs: Int,   // searches and fills that run at once
+  pub readonly jobs: Int,   // searches, filters and fills that run at once
 }
   claim @calls >= 1 and @jobs >= 1
 

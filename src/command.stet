@@ -1,10 +1,15 @@
 // What callers may send: one command on each line.
+import time
+import ./filter { Change, Clearance, Dates, Depth }
 import ./order { Quota }
-import ./sky { Declination, Drift, Epoch, Magnitude, RightAscension, Target }
+import ./plate { Scale }
+import ./sky { Declination, Drift, Epoch, Magnitude, PlateDate, RightAscension, Target }
 
 pub type Command =
   | target(Target)
   | search
+  | show_filter
+  | filter(Change)
   | list(page: Int)
   | browse(id: Text?)
   | next
@@ -23,14 +28,15 @@ pub type ParseError = unknown_command | usage(Text) | bad_value(Argument)
 table Verb | arguments: Str                  | purpose: Str {
   target   | "ra dec pmra pmdec mag [epoch]" | "set the star, and clear the earlier results"
   search   | ""                              | "find the plates that show the star"
-  list     | "[page]"                        | "list the plates that were found, oldest first"
+  filter   | "[kind value | kind off | off]" | "set or remove a condition for LIST, BROWSE and FILL, or show them all"
+  list     | "[page]"                        | "list the found plates that pass the filter, oldest first"
   browse   | "[plate]"                       | "show the star's distance from a plate's edges and cracks"
   next     | ""                              | "browse the next plate"
   prev     | ""                              | "browse the plate before"
   quota    | "count"                         | "set how many plates the order may have"
   add      | "[plate]"                       | "put a plate in the order"
   drop     | "[plate]"                       | "take a plate out of the order, and keep it out"
-  fill     | ""                              | "fill the order with plates that are spread across the years"
+  fill     | ""                              | "fill the order with passing plates that are spread across the years"
   unfill   | ""                              | "take out the plates that FILL chose, unless you have since added them"
   order    | ""                              | "print the order, with where to look on each plate"
   help     | ""                              | "list the commands"
@@ -44,6 +50,11 @@ pub table Argument | meaning: Str {
   pmdec            | "drift to the north, from -100000 to 100000 mas a year"
   mag              | "the expected magnitude, from -30 to 30"
   epoch            | "the year of the position, from 1800 to 2200, and 2000 if left out"
+  kind             | "dates, depth, scale or clear. A plate passes if it meets every kind that is set"
+  dates            | "FROM and TO, in that order, each a date as 1934-12-13 or a year, from 1800 to 2200"
+  depth            | "the least that a plate's limit may exceed the star's magnitude, from 0 to 60"
+  scale            | "the most arcseconds per millimeter, from 0.01 to 100000"
+  clear            | "the least millimeters from the star to any edge or crack, from 0 to 10000"
   plate            | "the id of a plate that was found. ADD and DROP default to the one being browsed"
   count            | "a whole number from 1 to 1000, and 10 until it is set"
   page             | "a whole number, counting from 1"
@@ -66,6 +77,8 @@ pub fn parse(line: [u8]) -> Command fails ParseError {
   match (verb, words[1..]) {
     (:target, [_, _, _, _, _] | [_, _, _, _, _, _]) => :target(parse_target(words[1..]))
     (:search, []) => :search
+    (:filter, []) => :show_filter
+    (:filter, _) => :filter(parse_change(words[1..].map(word => word.lower_ascii())))
     (:list, []) => :list(1)
     (:list, [page]) => :list(page.to_int() else fail ParseError.bad_value(:page))
     (:browse, []) => :browse(none)
@@ -87,6 +100,32 @@ pub fn parse(line: [u8]) -> Command fails ParseError {
 }
 
 fn parse_quota(word: Str) -> Quota? { Quota.of(try word.to_int()) }
+
+fn parse_change(words: [Text]) -> Change fails ParseError {
+  match words {
+    ["off"] => :off
+    ["dates", "off"] => :dates(none)
+    ["depth", "off"] => :depth(none)
+    ["scale", "off"] => :scale(none)
+    ["clear", "off"] => :clear(none)
+    ["dates", from, to] => :dates(parse_dates(from, to) else fail ParseError.bad_value(:dates))
+    ["depth", word] => :depth(value(:depth, word.to_float(), number => Depth.of(number)))
+    ["scale", word] => :scale(value(:scale, word.to_float(), number => Scale.of(number)))
+    ["clear", word] => :clear(value(:clear, word.to_float(), number => Clearance.of(number)))
+    else => fail ParseError.usage(Verb.filter.usage())
+  }
+}
+
+fn parse_dates(from: Str, to: Str) -> Dates? {
+  first = try parse_date(from, default_day: "01-01")
+  last = try parse_date(to, default_day: "12-31")
+  if first <= last { Dates { first, last } } else { none }
+}
+
+// Reads a date, or a year by itself.
+fn parse_date(word: Str, default_day: Str) -> PlateDate? {
+  PlateDate.of(try (time.Date.parse(word) else time.Date.parse("{word}-{default_day}")))
+}
 
 fn parse_target(words: [Str]) -> Target fails ParseError {
   require words.size >= 5

@@ -1,3 +1,5 @@
+import ./helpers { date }
+
 expect parse(" Help ") == :help
 expect parse("list") == :list(1)
 expect parse("quit now") fails :usage("QUIT")
@@ -52,4 +54,56 @@ test "a position may be in hours, minutes and seconds" {
     "1:2:nan",
   )
   expect parse("TARGET 0 {bad} 0 0 9") fails :bad_value(:dec)
+}
+
+test "a filter's words may be in either case, and there have to be just enough" {
+  expect parse("filter") == :show_filter
+  expect parse("Filter OFF") == :filter(:off)
+  expect parse("FILTER DATES Off") == :filter(:dates(none))
+  expect parse("FILTER Depth off") == :filter(:depth(none))
+  expect parse("FILTER SCALE off") == :filter(:scale(none))
+  expect parse("FILTER cleaR off") == :filter(:clear(none))
+
+  bad = each("color off", "off 3", "dates", "dates 1930 1940 1950", "scale 1 2", "clear off off")
+  expect parse("FILTER {bad}") fails :usage("FILTER [kind value | kind off | off]")
+}
+
+test "each of a filter's numbers has a range" {
+  expect parse("FILTER depth 0") == :filter(:depth(0.0))
+  expect parse("FILTER depth 60") == :filter(:depth(60.0))
+  expect parse("FILTER scale 0.01") == :filter(:scale(0.01))
+  expect parse("FILTER scale 1E5") == :filter(:scale(100_000.0))
+  expect parse("FILTER clear 0") == :filter(:clear(0.0))
+  expect parse("FILTER clear 10000") == :filter(:clear(10_000.0))
+
+  (kind, outside) = each(
+    (Argument.depth, ["-0.001", "60.001"]),
+    (Argument.scale, ["0.009", "100000.1"]),
+    (Argument.clear, ["-0.001", "10000.1"]),
+  )
+  bad = each(outside[0], outside[1], "nan", "inf", "1e999", "none")
+  expect parse("FILTER {kind.name} {bad}") fails :bad_value(kind)
+}
+
+test "a filter's dates may be years, which it takes whole" {
+  (words, first, last) = each(
+    ("1800 2200", "1800-01-01", "2200-12-31"),
+    ("1930 1930", "1930-01-01", "1930-12-31"),
+    ("1930-12-31 1930", "1930-12-31", "1930-12-31"),
+    ("1904 1904-02-29", "1904-01-01", "1904-02-29"),
+  )
+  expected = Dates { first: date(first), last: date(last) }
+  expect parse("FILTER dates {words}") == :filter(:dates(expected))
+
+  bad = each(
+    "1799-12-31 1900",
+    "1900 2201",
+    "1930-01-02 1930-01-01",
+    "1930-06 1931",
+    "1930-6-1 1931",
+    "1930.5 1931",
+    "+1930 1931",
+    "off 1930",
+  )
+  expect parse("FILTER dates {bad}") fails :bad_value(:dates)
 }

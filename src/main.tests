@@ -428,3 +428,121 @@ test "the call in README.md goes as it's written" with scenarios {
     expect transcript == dialogue
   })
 }
+
+const barnards_star = "17:57:48.5 +04:41:36 -802 10362"
+
+// Begins a call that has found Barnard's Star on the sample's plates.
+fn with_sample(scenario: fn()) {
+  scenarios.run(main, settings: arguments, files: [("plates.json", sample_catalog)], () => {
+    set_target("{barnards_star} 9.5")
+    search_sample()
+    scenario()
+  })
+}
+
+fn search_sample() {
+  exchange("SEARCH", ["OK found 11 plates, 1894-08-24 to 1987-07-19"])
+}
+
+// Sends one line, and expects these plates back, and then this summary.
+fn expect_plates(line: Str, ids: Str, summary: Str) {
+  reply = send("a", "{line}\n")
+  expect ids_in(reply).join(" ") == ids
+  expect reply.lines().last() == "OK {summary}"
+}
+
+fn expect_passing(line: Str, count: Int) { expect_plates(line, "", "passing {count} of 11") }
+
+test "conditions add up, and each can be replaced or removed" with scenarios {
+  with_sample(() => {
+    exchange("FILTER", ["filter none", "OK passing 11 of 11"])
+    expect_passing("FILTER dates 1904-07-02 1938", 6)
+    expect_passing("FILTER scale 60", 5)
+    expect_passing("FILTER clear 3", 4)
+    exchange("FILTER depth 6", [
+      "filter dates=1904-07-02..1938-12-31 depth=6 scale=60 clear=3",
+      "OK passing 2 of 11",
+    ])
+    exchange("LIST", [
+      "plate R-0208 1916-07-09 x=63.24 y=52.10 limit=15.5 scale=10",
+      "plate A-2291 1927-07-21 x=90.95 y=247.47 limit=17 scale=60",
+      "OK page 1 of 1",
+    ])
+    expect_passing("filter DEPTH Off", 4)
+    expect_passing("FILTER scale 200", 5)
+    expect ask("LIST") == "B-1187 R-0201 R-0208 R-0310 A-2291"
+    exchange("FILTER off", ["filter none", "OK passing 11 of 11"])
+  })
+}
+
+test "browsing keeps its plate while that passes, and sees no plate that doesn't" with scenarios {
+  with_sample(() => {
+    expect_plates("BROWSE R-0208", "R-0208", "plate 5 of 11")
+    expect_passing("FILTER scale 10", 4)
+    expect_plates("NEXT", "R-0310", "plate 3 of 4")
+    expect ask("NEXT") == "R-1422"
+    expect ask("NEXT") == "no_more"
+    expect ask("BROWSE A-2291") == "filtered"
+    expect ask("BROWSE P-0067") == "not_found"
+
+    expect_passing("FILTER clear 20", 2)
+    for line in ["PREV", "DROP"] { expect ask(line) == "not_browsing" }
+    expect_passing("FILTER off", 11)
+    for line in ["PREV", "DROP"] { expect ask(line) == "not_browsing" }
+  })
+}
+
+test "a plate that is exactly deep enough passes" with scenarios {
+  with_sample(() => {
+    set_target("{barnards_star} 12.4")
+    search_sample()
+    expect_passing("FILTER depth 1.1", 11)
+    expect ask("BROWSE B-0412") == "B-0412"
+    expect_passing("FILTER depth 1.101", 10)
+  })
+}
+
+test "a filter that passes nothing outlasts a second search, but not a new target" with scenarios {
+  with_sample(() => {
+    expect_passing("FILTER dates 1800 1850", 0)
+    exchange("LIST", ["OK page 1 of 1"])
+    expect ask("BROWSE") == "no_more"
+    expect ask("BROWSE B-0412") == "filtered"
+    expect_plates("FILL", "", "order has 0 of 10 plates")
+    search_sample()
+    expect_passing("FILTER", 0)
+
+    set_target("{barnards_star} 9.5")
+    for line in ["FILTER", "FILTER off", "UNFILL"] { exchange(line, [no_search]) }
+    search_sample()
+    exchange("FILTER", ["filter none", "OK passing 11 of 11"])
+  })
+}
+
+test "a filter that isn't understood changes nothing" with scenarios {
+  with_sample(() => {
+    expect_passing("FILTER scale 60", 6)
+    for words in ["color 3", "depth", "dates 1930"] { expect ask("FILTER {words}") == "usage" }
+    for words in [
+      "dates 1939 1930",
+      "dates 1900-02-29 1910",
+      "dates 1799 1900",
+      "depth -1",
+      "scale 0",
+      "clear nan",
+    ] {
+      expect ask("FILTER {words}") == "bad_value"
+    }
+
+    exchange("FILTER", ["filter scale=60", "OK passing 6 of 11"])
+  })
+}
+
+test "the pages hold only the plates that pass" with scenarios {
+  with_server(yearly_records(85), () => {
+    _ = send("a", "TARGET 180 0 0 0 12\nSEARCH\nFILTER dates 1930 1950\n")
+    expect_plates("LIST", List.filled_by(20, at => "P{1930 + at}").join(" "), "page 1 of 2")
+    expect_plates("LIST 2", "P1950", "page 2 of 2")
+    expect ask("LIST 3") == "no_page"
+  })
+}

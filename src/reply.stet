@@ -2,6 +2,7 @@
 // with OK or ERR.
 import ./catalog { Catalog }
 import ./command { ParseError }
+import ./filter { Filter }
 import ./order { Order }
 import ./plate { Crack, Margins, Point, Sighting }
 import ./refusal { Refusal }
@@ -76,6 +77,12 @@ pub fn searched(results: Results) -> Text {
   ok("{summary}, {first.date} to {last.date}")
 }
 
+pub fn filtered(results: Results) -> Text {
+  claim not is_error(result)
+
+  ok("passing {results.passing.size} of {results.found.count()}", [filter_line(results.filter)])
+}
+
 pub fn page(results: Results, page: Int) -> Text fails Refusal {
   claim match rules.refusal(results, :list(page)) {
     some(reason) => fails reason
@@ -130,6 +137,17 @@ fn order_summary(order: Order) -> Text {
 fn target_line(target: Target) -> Text {
   drift = "pmra={target.east_drift} pmdec={target.north_drift}"
   "target {coordinates(target.ra, target.dec)} {drift} mag={target.magnitude} epoch={target.epoch}"
+}
+
+fn filter_line(filter: Filter) -> Text {
+  if filter == Filter {} { return "filter none" }
+
+  var line = "filter"
+  if filter.dates is some(dates) { line.add(" dates={dates.first}..{dates.last}") }
+  if filter.depth is some(depth) { line.add(" depth={depth}") }
+  if filter.scale is some(scale) { line.add(" scale={scale}") }
+  if filter.clear is some(clear) { line.add(" clear={clear}") }
+  line
 }
 
 fn plate_line(sighting: Sighting) -> Text {

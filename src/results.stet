@@ -2,7 +2,7 @@
 import bitset { BitSet }
 import ./catalog { Catalog, PlateNumber }
 import ./fill { Candidate }
-import ./filter { Filter }
+import ./filter { Change, Filter }
 import ./order { Order, Quota }
 import ./plate { Sighting }
 import ./refusal { Refusal }
@@ -57,6 +57,15 @@ pub fn Results.rank(self, number: PlateNumber) -> (Bool, F64, F64) {
   claim not result.1.is_nan() and not result.2.is_nan()
 
   @sighting(number).rank()
+}
+
+pub fn Results.change_filter(edit self, change: Change) {
+  claim rules.is_carried_out(old self, :filter(change), self)
+
+  browsed = @cursor.map(at => @passing[at])
+  @filter = @filter.after(change)
+  @passing = @found.list().filter(number => @filter.passes(@catalog.plates[number], @target))
+  @cursor = if browsed is some(number) { @passing.find(number) } else { none }
 }
 
 const page_size = 20

@@ -4,7 +4,7 @@
 // shares with that code is a plate's rank, which is tested.
 import ./catalog { PlateNumber }
 import ./command { Command }
-import ./filter { Filter }
+import ./filter { Change, Filter }
 import ./order { Order }
 import ./refusal { Refusal }
 import ./results { Results }
@@ -39,7 +39,8 @@ pub spec fn refusal(results: Results, command: Command) -> Refusal? {
 
       if order.plates.size == order.quota { :order_full } else { none }
     }
-    :target(_) | :search | :fill | :unfill | :order | :help | :quit => none
+    :target(_) | :search | :show_filter | :filter(_) | :fill | :unfill | :order | :help | :quit =>
+      none
   }
 }
 
@@ -80,14 +81,35 @@ pub spec fn is_carried_out(before: Results, command: Command, after: Results) ->
   identical(after.catalog, before.catalog)
     and identical(after.target, before.target)
     and identical(after.found, before.found)
-    and identical(after.filter, before.filter)
-    and after.passing == before.passing
-    and is_browsed(before, command, after.cursor)
+    and is_filtered(before, command, after)
+    and is_browsed(before, command, after)
     and is_ordered(before, command, after.order)
 }
 
-spec fn is_browsed(before: Results, command: Command, cursor: Size?) -> Bool {
+// Which plates pass a filter is a claim on Results.
+spec fn is_filtered(before: Results, command: Command, after: Results) -> Bool {
   match command {
+    :filter(:off) => after.filter == Filter {}
+    :filter(change) => is_changed(before.filter, change, after.filter)
+    else => identical(after.filter, before.filter) and after.passing == before.passing
+  }
+}
+
+// The condition of that kind is replaced, and the others are as they were.
+spec fn is_changed(was: Filter, change: Change, filter: Filter) -> Bool {
+  filter.dates == (if change is :dates(dates) { dates } else { was.dates })
+    and filter.depth == (if change is :depth(depth) { depth } else { was.depth })
+    and filter.scale == (if change is :scale(scale) { scale } else { was.scale })
+    and filter.clear == (if change is :clear(clear) { clear } else { was.clear })
+}
+
+spec fn is_browsed(before: Results, command: Command, after: Results) -> Bool {
+  cursor = after.cursor
+  match command {
+    :filter(_) => match named(before, none) {
+      some(plate) if after.passing.has(plate) => named(after, none) == plate
+      else => cursor is none
+    }
     :browse(none) => cursor == 0
     :browse(id) => cursor is some(at) and before.passing.get(at) == named(before, id)
     :next => before.cursor is some(from) and cursor is some(at) and at == from + 1

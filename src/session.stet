@@ -78,6 +78,11 @@ fn Session.run(edit self, command: Command) -> Text fails Refusal {
       if @stage is :targeted(target) { @stage = :searched(results.search(@catalog, target)) }
       reply.searched(@results())
     }
+    :show_filter => reply.filtered(@results())
+    :filter(change) => {
+      @results().change_filter(change)
+      reply.filtered(@results())
+    }
     :list(page) => reply.page(@results(), page)
     :browse(id) => {
       @results().browse(id)
