@@ -83,6 +83,8 @@ all. `FILTER` alone changes nothing. Each form replies with the conditions and t
 
 `LIST`, `BROWSE`, `NEXT` and `PREV` see only the plates that pass, and `FILL` chooses no other.
 `BROWSE` of a found plate that doesn't pass is `ERR filtered`, but `ADD` and `DROP` take its id.
+Plates that are in the order stay there and count toward their years, passing or not. To choose
+again under a new filter, send `UNFILL` and then `FILL`.
 
 ## The catalog
 

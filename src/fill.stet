@@ -7,7 +7,7 @@ import ./catalog { PlateNumber }
 import ./order { Order }
 import ./spacing
 
-// A plate that shows the target.
+// A plate that may be chosen unless it's dropped, or one that is in the order already.
 pub data Candidate { plate: PlateNumber, year: Int }
 
 type Turn { candidate: Candidate, round: Int }

@@ -546,3 +546,38 @@ test "the pages hold only the plates that pass" with scenarios {
     expect ask("LIST 3") == "no_page"
   })
 }
+
+test "an order is filled from what passes, and outlasts a change of filter" with scenarios {
+  with_sample(() => {
+    _ = send("a", "FILTER dates 1900 1919\nADD S-2208\nQUOTA 4\n")
+    expect_plates("FILL", "B-1187 R-0208 R-0310 S-2208", "order has 4 of 4 plates")
+    expect_passing("FILTER scale 10", 3)
+    expect ask("ORDER") == "B-1187 R-0208 R-0310 S-2208"
+
+    exchange("ADD B-1187", ["OK order has 4 of 4 plates"])
+    expect ask("ADD B-1187") == "already_ordered"
+    exchange("DROP R-0208", ["OK order has 3 of 4 plates"])
+    for _ in 0..2 { exchange("UNFILL", ["OK order has 2 of 4 plates"]) }
+    expect ask("FILL") == "B-1187 R-0201 R-0310 S-2208"
+  })
+}
+
+test "a plate in the order takes its year's turn, though it doesn't pass" with scenarios {
+  with_sample(() => {
+    _ = send("a", "ADD B-1180\nFILTER clear 3\nFILTER dates 1904 1916\nQUOTA 2\n")
+    expect ask("FILL") == "B-1180 R-0208"
+    exchange("QUOTA 10", ["OK order has 2 of 10 plates"])
+    expect_plates("FILL", "B-1180 B-1187 R-0201 R-0208", "order has 4 of 10 plates")
+    exchange("UNFILL", ["OK order has 1 of 10 plates"])
+    expect ask("ORDER") == "B-1180"
+  })
+}
+
+test "plates in the order count toward the spacing, though they don't pass" with scenarios {
+  with_server(yearly_records(61), () => {
+    _ = send("a", "TARGET 180 0 0 0 12\nSEARCH\nQUOTA 2\n")
+    _ = send("a", each("FILL\n", "ADD P1900\nADD P1960\n"))
+    _ = send("a", "FILTER dates 1910 1950\nQUOTA 4\n")
+    expect ask("FILL") == "P1900 P1920 P1940 P1960"
+  })
+}

@@ -173,7 +173,10 @@ pub fn Results.drop(edit self, id: Text?) fails Refusal {
 pub fn Results.fill(edit self) {
   claim rules.is_carried_out(old self, :fill, self)
 
-  candidates = @best_first()
+  // An ordered plate that doesn't pass still counts toward its year. It can't be chosen again.
+  hidden =
+    @order.oldest_first().filter(number => not @filter.passes(@catalog.plates[number], @target))
+  candidates = @best_first() + hidden.map(number => @candidate(number))
   fill.fill(edit @order, candidates)
   prove every candidate in candidates {
     rules.year_of(old self, candidate.plate) == candidate.year
@@ -241,5 +244,9 @@ fn Results.best_first(self) -> List<Candidate> {
     }
   }
 
-  ranked.map(((_, number)) => Candidate { plate: number, year: @catalog.plates[number].date.year })
+  ranked.map(((_, number)) => @candidate(number))
+}
+
+fn Results.candidate(self, number: PlateNumber) -> Candidate {
+  Candidate { plate: number, year: @catalog.plates[number].date.year }
 }
