@@ -1,18 +1,47 @@
-import ./helpers { plate_at, star }
+import ./filter { Change, Dates }
+import ./helpers { date, plate_at, star }
+import ./plate { Plate }
 
 // Few plates and targets, so that random steps often meet. Plates 0 to 4 show the star at 0h, and 5
 // and 6 show the one at the pole.
 type Number = Int where 0 <= it <= 6
 type SmallQuota = Int where 1 <= it <= 6
-type Step = retarget(at_pole: Bool) | quota(SmallQuota) | add(Number) | drop(Number) | fill | unfill
+type Kind = dates | depth | scale | clear
+
+type Step =
+  | retarget(at_pole: Bool)
+  | quota(SmallQuota)
+  | add(Number)
+  | drop(Number)
+  | fill
+  | unfill
+  | require_kind(Kind)
+  | remove_kind(Kind)
+  | filter_off
+  | browse(Number)
+
+const years = [1900, 1900, 1920, 1950, 1950, 1910, 1930]
 
 fn small_catalog() -> Frozen<Catalog> {
-  years = [1900, 1900, 1920, 1950, 1950, 1910, 1930]
-  plates = List.filled_by(7, n => {
-    plate_at(359.5, if n < 5 { 0.0 } else { 89.5 }, "{years[n]}-01-01", "{n}")
+  plates = List.filled_by(7, n => Plate {
+    ..plate_at(359.5, if n < 5 { 0.0 } else { 89.5 }, "{years[n]}-01-01", "{n}"),
+    limiting_magnitude: if n is 1 | 5 { 14.0 } else { 15.0 },
+    arcsec_per_mm: if n is 2 | 3 { 90.0 } else { 60.0 },
+    height_mm: if n is 0 | 3 { 10.0 } else { 100.0 },
   })
 
   Frozen.of(Catalog.new(plates))
+}
+
+// One condition of each kind, the change that removes it, and the plates that it rules out.
+fn Kind.example(self) -> (Change, Change, List<Int>) {
+  span = Dates { first: date("1900-01-01"), last: date("1920-01-01") }
+  match self {
+    :dates => (:dates(span), :dates(none), [3, 4, 6])
+    :depth => (:depth(5.0), :depth(none), [1, 5])
+    :scale => (:scale(60.0), :scale(none), [2, 3])
+    :clear => (:clear(6.0), :clear(none), [0, 3])
+  }
 }
 
 // What a caller would note down from the replies.
@@ -22,6 +51,12 @@ type Model {
   ordered: List<Int> = [],
   filled: List<Int> = [],  // those in the order that are there by a fill's choice
   dropped: List<Int> = [],
+  conditions: List<Kind> = [],
+  browsed: Int? = none,
+}
+
+fn Model.passing(self) -> List<Int> {
+  @found.filter(n => not @conditions.any(kind => kind.example().2.has(n)))
 }
 
 fn Session.retarget(edit self, at_pole: Bool) -> Model {
@@ -33,11 +68,11 @@ fn Session.retarget(edit self, at_pole: Bool) -> Model {
 
 fn Session.accepts(edit self, command: Command) -> Bool { not @answer(command).starts_with("ERR") }
 
-fn Session.printed_order(edit self) -> List<Int> {
-  @answer(:order).lines().filter_map(line => (try line.strip_prefix("plate ")).cut(' ').0.to_int())
+fn Session.printed(edit self, command: Command) -> List<Int> {
+  @answer(command).lines().filter_map(line => (try line.strip_prefix("plate ")).cut(' ').0.to_int())
 }
 
-test "the printed order agrees with a plain list" (steps: List<Step>) {
+test "the printed order, list and browsing agree with plain lists" (steps: List<Step>) {
   var session = Session.new(small_catalog())
   var model = session.retarget(false)
   for step in steps {
@@ -65,10 +100,17 @@ test "the printed order agrees with a plain list" (steps: List<Step>) {
       }
       :fill => {
         expect session.accepts(:fill)
-        usable = model.found.filter(n => not model.dropped.has(n))
-        chosen = usable.filter(n => session.printed_order().has(n))
-        expect chosen.size == min(model.quota, usable.size)
+        usable = model.passing().filter(n => not model.dropped.has(n))
+        allowed = model.found.filter(n => usable.has(n) or model.ordered.has(n))
+        chosen = allowed.filter(n => session.printed(:order).has(n))
+        expect chosen.size == min(model.quota, allowed.size)
         expect model.ordered.all(n => chosen.has(n))
+
+        counts = years.map(year => chosen.count(n => years[n] == year))
+        for new in chosen.filter(n => not model.ordered.has(n)) {
+          expect usable.all(spare => chosen.has(spare) or counts[new] <= counts[spare] + 1)
+        }
+
         model.filled += chosen.filter(n => not model.ordered.has(n))
         model.ordered = chosen
       }
@@ -77,8 +119,34 @@ test "the printed order agrees with a plain list" (steps: List<Step>) {
         model.ordered.retain(n => not model.filled.has(n))
         model.filled.clear()
       }
+      :require_kind(kind) => {
+        expect session.accepts(:filter(kind.example().0))
+        model.conditions.push(kind)
+      }
+      :remove_kind(kind) => {
+        expect session.accepts(:filter(kind.example().1))
+        model.conditions.retain(other => other != kind)
+      }
+      :filter_off => {
+        expect session.accepts(:filter(:off))
+        model.conditions.clear()
+      }
+      :browse(n) => {
+        expect session.accepts(:browse("{n}")) == model.passing().has(n)
+        if model.passing().has(n) { model.browsed = n }
+      }
     }
 
-    expect session.printed_order().sorted() == model.ordered.sorted()
+    expect session.printed(:order).sorted() == model.ordered.sorted()
+    expect session.printed(:list(1)) == model.passing()
+
+    // A step forward, in a copy of the session, tells which plate is being browsed.
+    if model.browsed is some(n) and not model.passing().has(n) { model.browsed = none }
+    var trial = copy session
+    if model.browsed is some(n) {
+      expect trial.printed(:next) == model.passing().filter(later => later > n).first_items(1)
+    } else {
+      expect trial.answer(:next).starts_with("ERR not_browsing")
+    }
   }
 }
