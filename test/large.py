@@ -2,7 +2,7 @@
 """Runs the built server on a catalog as large as any real archive's.
 
 Every plate covers the pole, over every year that a catalog may have, which is the most work that a
-search and a fill can be given.
+search, a filter and a fill can be given.
 """
 import json
 import os
@@ -68,18 +68,42 @@ def check_one_caller():
         assert len({words[2][:4] for words in plates}) == min(quota, 401)
 
 
-def check_a_busy_caller_holds_up_nobody():
+def check_filters():
+    caller = Caller()
+    caller.ask("TARGET 0 90 300 -400 12")
+    caller.ask("SEARCH")
+    for condition in ("dates 1800 2200", "depth 0", "scale 60", "clear 0"):
+        assert caller.ask(f"FILTER {condition}")[-1] == f"OK passing {PLATES} of {PLATES}"
+    caller.ask("QUOTA 1000")
+    caller.ask("FILL")
+
+    caller.ask("FILTER dates 1900 2199")
+    passing = {f"P{n}" for n in range(PLATES) if 100 <= n % 401 < 400 and n % 31 >= 11}
+    assert caller.ask("FILTER depth 3.1")[-1] == f"OK passing {len(passing)} of {PLATES}"
+    pages = -(-len(passing) // 20)
+    last_page = [line.split()[1] for line in caller.ask(f"LIST {pages}")[:-1]]
+    assert passing.issuperset(last_page)
+    assert caller.ask(f"BROWSE {last_page[-1]}")[-1] == f"OK plate {len(passing)} of {len(passing)}"
+    caller.ask("PREV")
+
+    assert caller.ask("UNFILL") == ["OK order has 0 of 1000 plates"]
+    chosen = [line.split()[1] for line in caller.ask("FILL")[1:-1]]
+    assert len(chosen) == 1000 and passing.issuperset(chosen)
+    assert caller.ask("FILTER off")[-1] == f"OK passing {PLATES} of {PLATES}"
+
+
+def check_a_busy_caller_holds_up_nobody(line, summary):
     busy, other = Caller(), Caller()
     busy.ask("TARGET 0 90 300 -400 12")
     busy.ask("SEARCH")
-    busy.send("FILL")
+    busy.send(line)
     answered = 0
     while not select.select([busy.socket], [], [], 0)[0]:
         other.send("HELP")
         other.read()
         answered += 1
-    assert busy.read()[-1] == "OK order has 10 of 10 plates"
-    assert answered > 10, f"only {answered} commands were answered during the fill"
+    assert busy.read()[-1] == summary
+    assert answered > 10, f"only {answered} commands were answered during {line}"
 
 
 with open("plates.json", "w") as file:
@@ -90,7 +114,9 @@ server = subprocess.Popen([os.environ["PROGRAM"], *arguments], stdout=subprocess
 try:
     assert server.stdout.readline().startswith(b"listening on")
     check_one_caller()
-    check_a_busy_caller_holds_up_nobody()
+    check_filters()
+    check_a_busy_caller_holds_up_nobody("FILL", "OK order has 10 of 10 plates")
+    check_a_busy_caller_holds_up_nobody("FILTER clear 0", f"OK passing {PLATES} of {PLATES}")
     server.terminate()
     assert server.wait(timeout=20) == 0
 finally:

@@ -39,7 +39,7 @@ def plate_id(n):
 
 def plate(n):
     """They all cover the pole, take in every year that a catalog may have, and print long lines."""
-    glass = {"width_mm": 9999, "height_mm": 4, "arcsec_per_mm": 60, "limiting_magnitude": 46 / 3}
+    glass = {"width_mm": 9999, "height_mm": 4, "arcsec_per_mm": 1 / 70, "limiting_magnitude": 46 / 3}
     return {"id": plate_id(n), "date": f"{1800 + n % 401}-01-01", "ra": 0, "dec": 90, **glass}
 
 
@@ -79,12 +79,28 @@ def everyone_asks(callers, line, summary):
         caller.expect(summary)
 
 
+def everyone_decides(callers, verb, numbers):
+    for start in range(0, len(numbers), 500):
+        batch = [f"{verb} {plate_id(n)}" for n in numbers[start : start + 500]]
+        for caller in callers:
+            caller.send(*batch)
+        for caller in callers:
+            for _ in batch:
+                caller.expect("OK order has")
+
+
 def use_the_most_memory(callers, plates, drops):
     """The server holds on to each of the `drops` plates that a caller drops."""
+    everyone_asks(callers, "FILTER clear 1", f"OK passing {plates} of {plates}")
+
     # To choose all the years but one takes the largest table.
     for quota in (400, 1000):
         everyone_asks(callers, f"QUOTA {quota}", "OK")
         everyone_asks(callers, "FILL", f"OK order has {quota} of {quota} plates")
+
+    # An added plate takes more memory than one that a fill chose.
+    everyone_asks(callers, "UNFILL", "OK order has 0 of 1000 plates")
+    everyone_decides(callers, "ADD", range(plates - 1000, plates))
 
     # Replies wait in the server while their callers don't read.
     for caller in callers:
@@ -94,13 +110,8 @@ def use_the_most_memory(callers, plates, drops):
         for _ in range(40):
             caller.expect("OK order has 1000 of 1000 plates")
 
-    for start in range(plates - drops, plates, 500):
-        for caller in callers:
-            caller.send(*(f"DROP {plate_id(n)}" for n in range(start, start + 500)))
-        for caller in callers:
-            for _ in range(500):
-                caller.expect("OK order has")
-
+    everyone_decides(callers, "DROP", range(plates - drops, plates))
+    everyone_asks(callers, "FILTER off", f"OK passing {plates} of {plates}")
     everyone_asks(callers, "FILL", f"OK order has {min(plates - drops, 1000)} of 1000 plates")
 
 
