@@ -28,6 +28,15 @@ pub fn Filter.after(self, change: Change) -> Filter {
 }
 
 pub fn Filter.passes(self, plate: Plate, target: Target) -> Bool {
+  // A plate passes just when it meets every condition that is set.
+  claim result
+    == ((if @dates is some(dates) { dates.first <= plate.date and plate.date <= dates.last })
+      and (if @depth is some(least) { plate.depth(target) >= least })
+      and (if @scale is some(most) { plate.arcsec_per_mm <= most })
+      and (if @clear is some(least) {
+        plate.locate(target) is some(spot) and Sighting { plate, spot }.is_clear_by(least)
+      }))
+
   if @dates is some(dates) and not (dates.first <= plate.date <= dates.last) { return false }
   if @depth is some(least) and plate.depth(target) < least { return false }
   if @scale is some(most) and plate.arcsec_per_mm > most { return false }

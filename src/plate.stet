@@ -71,6 +71,9 @@ pub fn Plate.shows(self, target: Target) -> Bool {
 
 // How far the plate's limit is beyond the target's magnitude, to the nearest thousandth.
 pub fn Plate.depth(self, target: Target) -> F64 {
+  // A NaN would never be less than a filter's bound, so it would always pass.
+  claim not result.is_nan()
+
   // The first rounding takes off the floats' error, which would otherwise decide which way a half
   // goes.
   trillionths = ((@limiting_magnitude - target.magnitude) * 1e12).round()

@@ -151,6 +151,8 @@ fn filter_line(filter: Filter) -> Text {
 }
 
 fn plate_line(sighting: Sighting) -> Text {
+  claim not is_error(result)
+
   Sighting { plate: glass, spot } = sighting
   var line = "plate {glass.id} {glass.date} x={mm(spot.x)} y={mm(spot.y)}"
   line.add(" limit={glass.limiting_magnitude} scale={glass.arcsec_per_mm}")

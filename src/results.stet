@@ -41,10 +41,17 @@ pub fn search(catalog: Frozen<Catalog>, target: Target) -> Results {
 
   var found = List<PlateNumber>()
   for number, plate in catalog.plates {
+    invariant every earlier in found { earlier < number }
+    invariant every earlier in 0..number {
+      found.has(earlier) == catalog.plates[earlier].shows(target)
+    }
+
     if plate.shows(target) { found.push(number) }
   }
 
-  Results { catalog, target, found: BitSet.of(found), passing: found, order: Order.new() }
+  bits = BitSet.of(found)
+  prove every number: PlateNumber { bits.has(number) == found.has(number) }
+  Results { catalog, target, found: bits, passing: found, order: Order.new() }
 }
 
 pub fn Results.sighting(self, number: PlateNumber) -> Sighting {
@@ -61,6 +68,12 @@ pub fn Results.rank(self, number: PlateNumber) -> (Bool, F64, F64) {
 
 pub fn Results.change_filter(edit self, change: Change) {
   claim rules.is_carried_out(old self, :filter(change), self)
+
+  // No filter costs the caller anything that they can't get back.
+  claim identical(@order, old @order)
+  claim if @filter == Filter {} {
+    every number: PlateNumber { @passing.has(number) == (old @found).has(number) }
+  }
 
   browsed = @cursor.map(at => @passing[at])
   @filter = @filter.after(change)
@@ -174,10 +187,22 @@ pub fn Results.fill(edit self) {
   claim rules.is_carried_out(old self, :fill, self)
 
   // An ordered plate that doesn't pass still counts toward its year. It can't be chosen again.
-  hidden =
-    @order.oldest_first().filter(number => not @filter.passes(@catalog.plates[number], @target))
-  candidates = @best_first() + hidden.map(number => @candidate(number))
+  var candidates = @best_first()
+  spec best = candidates
+  hidden = @ordered_but_filtered()
+  candidates.extend(hidden)
+  prove every candidate in best { candidates.has(candidate) }
+  prove every candidate in hidden { candidates.has(candidate) }
+  prove every candidate in candidates { best.has(candidate) or hidden.has(candidate) }
+  prove every number in @order.plates {
+    any candidate in candidates { candidate.plate == number }
+  }
+
   fill.fill(edit @order, candidates)
+  prove every number in @order.plates {
+    any candidate in candidates { candidate.plate == number }
+  }
+
   prove every candidate in candidates {
     rules.year_of(old self, candidate.plate) == candidate.year
       and fill.has_year(@order, candidates, candidate.year)
@@ -245,6 +270,24 @@ fn Results.best_first(self) -> List<Candidate> {
   }
 
   ranked.map(((_, number)) => @candidate(number))
+}
+
+fn Results.ordered_but_filtered(self) -> List<Candidate> {
+  claim every number in @order.plates {
+    @passing.has(number) or any candidate in result { candidate.plate == number }
+  }
+
+  claim every candidate in result {
+    @order.plates.has(candidate.plate)
+      and not @passing.has(candidate.plate)
+      and candidate.year == @catalog.plates[candidate.plate].date.year
+  }
+
+  claim result.all_distinct(candidate => candidate.plate)
+
+  @order.plates.keys()
+    .filter(number => not @filter.passes(@catalog.plates[number], @target))
+    .map(number => @candidate(number))
 }
 
 fn Results.candidate(self, number: PlateNumber) -> Candidate {
