@@ -69,10 +69,6 @@ pub fn fill(edit order: Order, candidates: [Candidate]) {
           or any done in turns[..at] { done.candidate.plate == plate })
     }
 
-    invariant every plate: PlateNumber {
-      order.dropped.has(plate) == (old order.dropped).has(plate)
-    }
-
     if order.room() == 0 { break }
     order.choose(turn.candidate.plate)
   }

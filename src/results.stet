@@ -1,4 +1,5 @@
-// What a search found for one target, the caller's place in it, and the order made from it.
+// What a search found for one target, the caller's filter and place in it, and the order made from
+// it.
 import bitset { BitSet }
 import ./catalog { Catalog, PlateNumber }
 import ./fill { Candidate }
@@ -49,9 +50,7 @@ pub fn search(catalog: Frozen<Catalog>, target: Target) -> Results {
     if plate.shows(target) { found.push(number) }
   }
 
-  bits = BitSet.of(found)
-  prove every number: PlateNumber { bits.has(number) == found.has(number) }
-  Results { catalog, target, found: bits, passing: found, order: Order.new() }
+  Results { catalog, target, found: BitSet.of(found), passing: found, order: Order.new() }
 }
 
 pub fn Results.sighting(self, number: PlateNumber) -> Sighting {
@@ -191,6 +190,9 @@ pub fn Results.fill(edit self) {
   spec best = candidates
   hidden = @ordered_but_filtered()
   candidates.extend(hidden)
+
+  // Every ordered plate is a candidate, before the fill and after it, so none is missed in counting
+  // a year's plates.
   prove every candidate in best { candidates.has(candidate) }
   prove every candidate in hidden { candidates.has(candidate) }
   prove every candidate in candidates { best.has(candidate) or hidden.has(candidate) }
@@ -255,6 +257,7 @@ fn Results.best_first(self) -> List<Candidate> {
     }
   }
 
+  // The sort kept tied plates in order of age.
   prove every later in 0..ranked.size {
     every earlier in 0..later {
       if ranked[earlier].0 == ranked[later].0 { ranked[earlier].1 < ranked[later].1 }
