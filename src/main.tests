@@ -38,6 +38,15 @@ test "a caller is greeted, may make a typo, and quits" with scenarios {
   })
 }
 
+test "HELP explains FILTER, each kind of condition, and UNFILL" with scenarios {
+  with_server([], () => {
+    help = send("a", "HELP\n")
+    for topic in ["FILTER", "dates", "depth", "scale", "clear", "UNFILL:"] {
+      expect help.contains("\nhelp {topic} ")
+    }
+  })
+}
+
 test "a line that is too long ends the call" with scenarios {
   with_server([], () => {
     call("a")
@@ -409,6 +418,20 @@ test "callers at the same time each get their own results and order" with scenar
     for at, transcript in transcripts {
       expect ids_in(transcript) == ["P{at}", "P{at}"]
       expect transcript.ends_with("OK order has 1 of 10 plates\n")
+    }
+  })
+}
+
+test "callers at the same time each have their own filter" with scenarios {
+  with_server(yearly_records(3), () => {
+    transcripts = simulate(only: [], () => tasks.map_index(3, at => {
+      filter = "FILTER dates {1900 + at} {1900 + at}"
+      lines = ["TARGET 180 0 0 0 12", "SEARCH", "FILL", filter, "UNFILL", "LIST", "FILL"]
+      lines.map(line => send("caller-{at}", "{line}\n")).join("")
+    }))
+
+    for at, transcript in transcripts {
+      expect ids_in(transcript).join(" ") == "P1900 P1901 P1902 P{1900 + at} P{1900 + at}"
     }
   })
 }
