@@ -113,24 +113,32 @@ Proved, from a command that has been read to the state that it leaves (`Session.
 rules in [src/rules.stet](src/rules.stet)), for every command that gets an answer:
 - An order never has a plate twice or more plates than its quota, and only has plates that were
   found for its target.
-- A new target leaves no results, and its search begins with an empty order and a quota of 10. No
-  other command changes the target, and a second search changes nothing.
+- A new target leaves no results, and its search begins with no filter, an empty order and a quota
+  of 10. No other command changes the target, and a second search changes nothing.
 - A command gets `ERR` just when the rules refuse it, and then it changes nothing. The one other
-  case is a `SEARCH` or `FILL` that is interrupted, which gets `ERR busy` and changes nothing either.
+  case is a `SEARCH`, `FILTER` or `FILL` that is interrupted, which gets `ERR busy` and changes
+  nothing either.
 - A search keeps exactly the plates that are sensitive enough and have the star's spot on the glass,
-  edges included. Each is there once, by date and then by id, and on one page of the list. Working
-  out the spot is only tested, and rounding decides a star that is within a hair of an edge.
+  edges included. Working out the spot is only tested, and rounding decides a star that is within a
+  hair of an edge.
+- The list, which is also what you browse, has exactly the found plates that meet all your
+  conditions. Each is there once, by date and then by id, and on one page. Working out a plate's
+  rounded depth, and whether the star is clear of its edges and cracks, is only tested.
+- `FILTER` changes just the conditions that it names, and never the order or the drops. With no
+  conditions, every found plate passes. You stay on the browsed plate just when it still passes.
 - `ADD`, `DROP`, `QUOTA`, `BROWSE`, `NEXT` and `PREV` make their one change, and no other. `LIST`,
-  `ORDER` and `HELP` make none.
-- `FILL` keeps the plates that you added, chooses none that you dropped, and leaves no place empty
-  that any found plate could take. It gives no year a second plate while a year with a usable plate
-  has none.
-- Within a year, `FILL` takes the best ranked plates, and the oldest of a tie. Working out a plate's
-  rank, from its marks, depth and room, is only tested.
+  `ORDER`, `HELP` and `FILTER` alone make none.
+- `FILL` keeps the plates that are in the order, and chooses only usable ones, which pass and aren't
+  dropped. It leaves no place empty that a usable plate could take. It gives no year a second plate
+  while a year with a usable plate has none, counting the ordered plates whether or not they pass.
+- `UNFILL` leaves exactly the plates that you added and haven't since dropped, and changes nothing
+  else.
+- Within a year, `FILL` takes the best ranked usable plates, and the oldest of a tie. Working out a
+  plate's rank, from its marks, depth and room, is only tested.
 
 It's also proved that the catalog keeps every plate that was read, unless two have the same id, and
-that the allowances for calls, searches and fills add up to no more than two thirds of the memory
-limit. That those allowances are enough, and that the server keeps to them, is only tested.
+that the allowances for calls, searches, filters and fills add up to no more than two thirds of the
+memory limit. That those allowances are enough, and that the server keeps to them, is only tested.
 
 Only tested:
 - The star's motion and its spot on the glass, against separate spherical trigonometry, including at
@@ -139,13 +147,16 @@ Only tested:
 - That the years take turns for their third and later plates, and that the chosen years are as
   evenly spaced as they can be, against trying every choice.
 - Reading commands and the catalog's file, and that a line that isn't understood changes nothing.
-- The text of replies, including that a printed order or page has the right plates.
+- The text of replies, including that a printed order or page has the right plates, and the count
+  and dates that `SEARCH` reports.
 - The connection: that each line gets its reply, the timeouts, that a full server turns a newcomer
   away and keeps a slow typist, and that callers don't affect each other. The compiler does check
   that carrying out a command reaches no shared state. The interrupted `ERR busy` is tested without
   a connection.
-- That a `SEARCH` or `FILL`, which runs on a copy of the session, hands back the changed copy.
-- Size: with 500,000 plates that all show the star, a search takes about 0.1 s and a fill 0.4 s.
+- That a `SEARCH`, `FILTER` or `FILL`, which runs on a copy of the session, hands back the changed
+  copy.
+- Size: with 500,000 plates that all show the star, a search or a filter takes about 0.1 s, and a
+  fill 0.4 s.
 
 Ranges of numbers are checked as they come in. Arithmetic and indexes are checked at run time where
 they aren't proved safe, as are a few assumptions of `FILL`'s. A failure there would end only that
