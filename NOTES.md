@@ -53,12 +53,13 @@ The rest are details:
 - When the filter changes, the caller stays on the browsed plate if it still passes. Otherwise they
   are no longer browsing, even after the filter is removed.
 - `BROWSE` of a found plate that doesn't pass is `ERR filtered`, even when no plate passes.
-- `FILL` gives each calendar year one plate, then each a second, and so on. Where there's no room for
-  every year, it picks those that span the longest time, and then have the most even gaps, counting
-  the plates already in the order, passing or not. With one place in an empty order, it picks the
-  oldest year.
+- `FILL` gives each calendar year one plate, then each a second, and so on. Where there's no room
+  for every year, it picks those that span the longest time, and then have the most even gaps,
+  counting the plates already in the order, passing or not. With one place in an empty order, it
+  picks the oldest year.
 - Within a year, `FILL` prefers a plate with no mark, then a deeper one, then the one where the star
-  is farthest from an edge, and then the oldest. It takes a marked plate before it skips a year's turn.
+  is farthest from an edge, and then the oldest. It takes a marked plate before it skips a year's
+  turn.
 - `ADD` and `DROP` by id work on any found plate, passing or not. A plate needn't be in the order to
   be dropped, and `ADD` undoes a drop.
 - `ADD` of a plate that `FILL` chose makes it an added plate, even in a full order.

@@ -39,7 +39,8 @@ def plate_id(n):
 
 def plate(n):
     """They all cover the pole, take in every year that a catalog may have, and print long lines."""
-    glass = {"width_mm": 9999, "height_mm": 4, "arcsec_per_mm": 1 / 70, "limiting_magnitude": 46 / 3}
+    glass = {"width_mm": 9999, "height_mm": 4, "arcsec_per_mm": 1 / 70}
+    glass["limiting_magnitude"] = 46 / 3
     return {"id": plate_id(n), "date": f"{1800 + n % 401}-01-01", "ra": 0, "dec": 90, **glass}
 
 
