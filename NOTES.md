@@ -1,7 +1,11 @@
 # Notes
 
 ## Open questions
-None.
+- **What should `MAG` do with an ordered plate that is too shallow for the new magnitude?** The
+  ticket doesn't say. Keeping the plate would break rule 4, and taking out one that the caller added
+  would break rule 10. So for now a plate that `FILL` chose leaves the order, and an added one makes
+  `MAG` fail with `ERR too_faint` until the caller drops it. The reply that the ticket gives has no
+  place to say that plates left, so the caller only sees that in `ORDER`.
 
 ## Rules that must always hold
 1. A search finds every plate that had my star on it on the plate's own date, and was sensitive
@@ -9,8 +13,8 @@ None.
 2. The spot that I'm given is where the star is on the glass, and its distances from the edges and
    the cracks are true.
 3. My order never has the same plate twice, and never has more plates than its quota.
-4. My order only has plates that were found for my present target. Once I change the target, nothing
-   from the earlier one is left.
+4. My order only has plates that were found for my present target, at its present magnitude. Once I
+   change the target with `TARGET`, nothing from the earlier one is left.
 5. When the server fills my order, it keeps the plates that are there, leaves out those that I
    dropped, and leaves no place empty that a usable plate could take. A plate is usable if it passes
    my filter and I haven't dropped it.
@@ -21,6 +25,9 @@ None.
 9. Changing the filter never changes my order or my drops, and removing it brings back every found
    plate.
 10. `UNFILL` leaves exactly the plates that I added and haven't since dropped.
+11. After `MAG`, the found plates are exactly those that a new `TARGET` and `SEARCH` with that
+    magnitude would find.
+12. `MAG` never changes the star's position, drift or epoch, or my quota or my filter's conditions.
 
 ## Other rules
 The owner has made these decisions:
@@ -47,11 +54,15 @@ The rest are details:
   the quota back to 10, even if it names the same star. A refused command changes nothing.
 - A second `SEARCH` for the same target keeps the filter, the order and the place in browsing, and
   reports all the plates that were found.
+- `MAG` chooses no plates for the order. One that `FILL` chose leaves it if it's no longer found. It
+  isn't dropped, and doesn't come back by itself if a later `MAG` finds it again.
+- A drop outlasts every `MAG`, even one that doesn't find the plate.
+- A `MAG` with the magnitude that's already set succeeds, and changes nothing.
 - A filter's bounds are inclusive. A plate's depth is rounded to the nearest thousandth before it's
   compared, and a half rounds up. The bound isn't rounded, and nor is a distance for `clear`.
 - A year in `FILTER dates` is exactly four digits.
-- When the filter changes, the caller stays on the browsed plate if it still passes. Otherwise they
-  are no longer browsing, even after the filter is removed.
+- When the filter or the magnitude changes, the caller stays on the browsed plate if it's still
+  listed. Otherwise they are no longer browsing, even after the change is undone.
 - `BROWSE` of a found plate that doesn't pass is `ERR filtered`, even when no plate passes.
 - `FILL` gives each calendar year one plate, then each a second, and so on. Where there's no room
   for every year, it picks those that span the longest time, and then have the most even gaps,
@@ -74,5 +85,5 @@ The rest are details:
 - A last line with no line ending isn't carried out, and gets no reply.
 - A full server tells a newcomer `ERR busy` and hangs up. It never ends a call that has sent a
   whole line to make room, but it may end one that hasn't, after 5 s or sooner in a flood.
-- A `SEARCH`, a `FILL` or a change of filter that is interrupted changes nothing.
+- A `SEARCH`, a `MAG`, a `FILL` or a change of filter that is interrupted changes nothing.
 - Anyone who can reach the port may search. The ranges of a target's numbers are in `HELP`.
