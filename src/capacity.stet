@@ -2,7 +2,7 @@
 //
 // Near the process's limit, the runtime ends whichever call asks for more. So the server only lets
 // in callers that it can answer, and has their searches, filters and fills take turns. The sizes
-// here were measured, and test/memory.py tries them.
+// here were measured, and test/memory.py tries them. A MAG counts as a search.
 
 pub type Capacity {
   pub readonly calls: Int,  // that are open at once

@@ -8,6 +8,7 @@ import ./sky { Declination, Drift, Epoch, Magnitude, PlateDate, RightAscension, 
 pub type Command =
   | target(Target)
   | search
+  | magnitude(Magnitude)
   | show_filter
   | filter(Change)
   | list(page: Int)
@@ -28,6 +29,7 @@ pub type ParseError = unknown_command | usage(Text) | bad_value(Argument)
 table Verb | arguments: Str                  | purpose: Str {
   target   | "ra dec pmra pmdec mag [epoch]" | "set the star, and clear the earlier results"
   search   | ""                              | "find the plates that show the star"
+  mag      | "mag"                           | "correct the star's magnitude and search again, keeping your work. Ordered plates that are no longer found leave the order, but you must first DROP any that you added"
   filter   | "[kind value | kind off | off]" | "set or remove a condition for LIST, BROWSE and FILL, or show them all"
   list     | "[page]"                        | "list the found plates that pass the filter, oldest first"
   browse   | "[plate]"                       | "show the star's distance from a plate's edges and cracks"
@@ -77,6 +79,7 @@ pub fn parse(line: [u8]) -> Command fails ParseError {
   match (verb, words[1..]) {
     (:target, [_, _, _, _, _] | [_, _, _, _, _, _]) => :target(parse_target(words[1..]))
     (:search, []) => :search
+    (:mag, [word]) => :magnitude(parse_magnitude(word))
     (:filter, []) => :show_filter
     (:filter, _) => :filter(parse_change(words[1..].map(word => word.lower_ascii())))
     (:list, []) => :list(1)
@@ -143,9 +146,13 @@ fn parse_target(words: [Str]) -> Target fails ParseError {
     ),
     east_drift: value(:pmra, words[2].to_float(), number => Drift.of(number)),
     north_drift: value(:pmdec, words[3].to_float(), number => Drift.of(number)),
-    magnitude: value(:mag, words[4].to_float(), number => Magnitude.of(number)),
+    magnitude: parse_magnitude(words[4]),
     epoch: value(:epoch, (words.get(5) else "2000").to_float(), number => Epoch.of(number)),
   }
+}
+
+fn parse_magnitude(word: Str) -> Magnitude fails ParseError {
+  value(:mag, word.to_float(), number => Magnitude.of(number))
 }
 
 fn value(argument: Argument, number: F64?, in_range: fn(F64) -> F64?) -> F64 fails ParseError {

@@ -35,6 +35,13 @@ test "each of a target's numbers has a range" {
   expect parse("TARGET {words.join(" ")}") fails :bad_value(argument)
 }
 
+test "MAG takes one magnitude, in the same range as a target's" {
+  expect parse("MAG -30") == :magnitude(-30.0)
+  expect parse("mag +3e1") == :magnitude(30.0)
+  expect parse(each("MAG", "MAG 9 2000")) fails :usage("MAG mag")
+  expect parse("MAG {each("-30.1", "30.1", "nan", "inf", "1e999")}") fails :bad_value(:mag)
+}
+
 test "a position may be in hours, minutes and seconds" {
   expect parse("TARGET 18:30:00 +04:07:30.0 0 0 9") == parse("TARGET 277.5 4.125 0 0 9")
   expect parse("TARGET 24:00:00 -00:30:00 0 0 9") == parse("TARGET 360 -0.5 0 0 9")

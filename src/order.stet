@@ -71,6 +71,13 @@ pub fn Order.unfill(edit self) {
   @plates.retain(plate => @added.has(plate))
 }
 
+// Takes out the server's choices that aren't among these. Only the caller may take out a plate that
+// they added, so it's refused if one of those would have to go.
+pub fn Order.keep_only(edit self, found: BitSet) fails Refusal {
+  if @added.any(plate => not found.has(plate)) { fail Refusal.too_faint }
+  @plates.retain(plate => found.has(plate))
+}
+
 // The plate needn't be in the order, so that a caller can rule one out while browsing.
 pub fn Order.drop(edit self, plate: PlateNumber) {
   claim @dropped.has(plate)

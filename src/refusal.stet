@@ -11,4 +11,5 @@ pub table Refusal | explanation: Str {
   already_ordered | "that plate is in the order"
   order_full      | "the order has reached its quota, so DROP a plate or raise the QUOTA"
   over_quota      | "the order has more plates than that, so DROP some first"
+  too_faint       | "a plate that you added has a limit below that magnitude, so DROP it first"
 }

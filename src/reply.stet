@@ -71,10 +71,20 @@ pub fn target_set(target: Target) -> Text {
 pub fn searched(results: Results) -> Text {
   claim not is_error(result)
 
+  ok(search_summary(results))
+}
+
+pub fn magnitude_set(results: Results) -> Text {
+  claim not is_error(result)
+
+  ok(search_summary(results), [target_line(results.target)])
+}
+
+fn search_summary(results: Results) -> Text {
   summary = "found {plate_count(results.found.count())}"
-  first = results.catalog.plates[results.found.first_from(0) else return ok(summary)]
+  first = results.catalog.plates[results.found.first_from(0) else return summary]
   last = results.catalog.plates[results.found.last() else panic("there's a first")]
-  ok("{summary}, {first.date} to {last.date}")
+  "{summary}, {first.date} to {last.date}"
 }
 
 pub fn filtered(results: Results) -> Text {

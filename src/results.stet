@@ -8,7 +8,7 @@ import ./order { Order, Quota }
 import ./plate { Sighting }
 import ./refusal { Refusal }
 import ./rules
-import ./sky { Target }
+import ./sky { Magnitude, Target }
 
 pub type Results {
   pub readonly catalog: Frozen<Catalog>,
@@ -74,8 +74,26 @@ pub fn Results.change_filter(edit self, change: Change) {
     every number: PlateNumber { @passing.has(number) == (old @found).has(number) }
   }
 
-  browsed = @cursor.map(at => @passing[at])
-  @filter = @filter.after(change)
+  @apply_filter(@filter.after(change), @browsed())
+}
+
+// Searches again for the same star, and carries the caller's work over to what that finds.
+pub fn Results.set_magnitude(edit self, magnitude: Magnitude) fails Refusal {
+  if magnitude == @target.magnitude { return }
+
+  var corrected = search(@catalog, Target { ..@target, magnitude })
+  var order = copy @order
+  order.keep_only(corrected.found)
+  corrected.order = order
+  corrected.apply_filter(@filter, @browsed())
+  self = corrected
+}
+
+fn Results.browsed(self) -> PlateNumber? { @cursor.map(at => @passing[at]) }
+
+// The caller stays on the `browsed` plate if it passes.
+fn Results.apply_filter(edit self, filter: Filter, browsed: PlateNumber?) {
+  @filter = filter
   @passing = @found.list().filter(number => @filter.passes(@catalog.plates[number], @target))
   @cursor = if browsed is some(number) { @passing.find(number) } else { none }
 }

@@ -13,6 +13,7 @@ import ./results { Results }
 pub spec fn refusal(results: Results, command: Command) -> Refusal? {
   order = results.order
   match command {
+    :magnitude(magnitude) => if loses_added_plate(results, magnitude) { :too_faint } else { none }
     :list(page) => if page == 1 or 0 < 20 * (page - 1) < results.passing.size {
       none
     } else {
@@ -41,6 +42,12 @@ pub spec fn refusal(results: Results, command: Command) -> Refusal? {
     }
     :target(_) | :search | :show_filter | :filter(_) | :fill | :unfill | :order | :help | :quit =>
       none
+  }
+}
+
+spec fn loses_added_plate(results: Results, magnitude: F64) -> Bool {
+  any plate in results.order.added {
+    results.catalog.plates.get(plate) is some(glass) and magnitude > glass.limiting_magnitude
   }
 }
 

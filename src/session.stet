@@ -78,6 +78,10 @@ fn Session.run(edit self, command: Command) -> Text fails Refusal {
       if @stage is :targeted(target) { @stage = :searched(results.search(@catalog, target)) }
       reply.searched(@results())
     }
+    :magnitude(magnitude) => {
+      @results().set_magnitude(magnitude)
+      reply.magnitude_set(@results())
+    }
     :show_filter => reply.filtered(@results())
     :filter(change) => {
       @results().change_filter(change)

@@ -43,7 +43,7 @@ pub fn handle_connection(
       continue
     }
 
-    if request is :search | :filter(_) | :fill {
+    if request is :search | :magnitude(_) | :filter(_) | :fill {
       connection.flush()
       connection.send(answer_on_helper_thread(edit session, request, room))
     } else {
