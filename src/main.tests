@@ -436,6 +436,21 @@ test "callers at the same time each have their own filter" with scenarios {
   })
 }
 
+test "callers at the same time each have their own magnitude" with scenarios {
+  records = List.filled_by(3, at => record("P{at}", "1900-01-01").replace(":15", ":{13 + at}"))
+  with_server(records, () => {
+    orders = simulate(only: [], () => tasks.map_index(3, at => {
+      lines = ["TARGET 180 0 0 0 12", "SEARCH", "FILL", "MAG {13 + at}", "ORDER"]
+      lines.map(line => send("caller-{at}", "{line}\n")).last() else panic("there are lines")
+    }))
+
+    for at, order in orders {
+      expect order.contains(" mag={13 + at} ")
+      expect ids_in(order) == List.filled_by(3 - at, later => "P{at + later}")
+    }
+  })
+}
+
 const readme: Str = embed "../README.md"
 const sample_catalog: [u8] = embed "../sample/plates.json"
 

@@ -6,10 +6,12 @@ import ./plate { Plate }
 // and 6 show the one at the pole.
 type Number = Int where 0 <= it <= 6
 type SmallQuota = Int where 1 <= it <= 6
+type WholeMagnitude = Int where 9 <= it <= 16
 type Kind = dates | depth | scale | clear
 
 type Step =
   | retarget(at_pole: Bool)
+  | magnitude(WholeMagnitude)
   | quota(SmallQuota)
   | add(Number)
   | drop(Number)
@@ -21,11 +23,12 @@ type Step =
   | browse(Number)
 
 const years = [1900, 1900, 1920, 1950, 1950, 1910, 1930]
+const limits = [15, 14, 15, 15, 15, 14, 15]
 
 fn small_catalog() -> Frozen<Catalog> {
   plates = List.filled_by(7, n => Plate {
     ..plate_at(359.5, if n < 5 { 0.0 } else { 89.5 }, "{years[n]}-01-01", "{n}"),
-    limiting_magnitude: if n is 1 | 5 { 14.0 } else { 15.0 },
+    limiting_magnitude: F64(limits[n]),
     arcsec_per_mm: if n is 2 | 3 { 90.0 } else { 60.0 },
     height_mm: if n is 0 | 3 { 10.0 } else { 100.0 },
   })
@@ -33,12 +36,14 @@ fn small_catalog() -> Frozen<Catalog> {
   Frozen.of(Catalog.new(plates))
 }
 
-// One condition of each kind, the change that removes it, and the plates that it rules out.
-fn Kind.example(self) -> (Change, Change, List<Int>) {
+// One condition of each kind, the change that removes it, and the plates that it rules out for a
+// star of this magnitude.
+fn Kind.example(self, magnitude: Int) -> (Change, Change, List<Int>) {
   span = Dates { first: date("1900-01-01"), last: date("1920-01-01") }
   match self {
     :dates => (:dates(span), :dates(none), [3, 4, 6])
-    :depth => (:depth(5.0), :depth(none), [1, 5])
+    :depth =>
+      (:depth(5.0), :depth(none), [0, 1, 2, 3, 4, 5, 6].filter(n => limits[n] - magnitude < 5))
     :scale => (:scale(60.0), :scale(none), [2, 3])
     :clear => (:clear(6.0), :clear(none), [0, 3])
   }
@@ -46,7 +51,8 @@ fn Kind.example(self) -> (Change, Change, List<Int>) {
 
 // What a caller would note down from the replies.
 type Model {
-  found: List<Int>,
+  covering: List<Int>,
+  magnitude: Int = 10,
   quota: Int = 10,
   ordered: List<Int> = [],
   filled: List<Int> = [],  // those in the order that are there by a fill's choice
@@ -55,15 +61,17 @@ type Model {
   browsed: Int? = none,
 }
 
+fn Model.found(self) -> List<Int> { @covering.filter(n => limits[n] >= @magnitude) }
+
 fn Model.passing(self) -> List<Int> {
-  @found.filter(n => not @conditions.any(kind => kind.example().2.has(n)))
+  @found().filter(n => not @conditions.any(kind => kind.example(@magnitude).2.has(n)))
 }
 
 fn Session.retarget(edit self, at_pole: Bool) -> Model {
   _ = @answer(:target(star(0.0, if at_pole { 90.0 } else { 0.0 })))
   expect @answer(:order).starts_with("ERR no_search")
   _ = @answer(:search)
-  Model { found: if at_pole { [5, 6] } else { [0, 1, 2, 3, 4] } }
+  Model { covering: if at_pole { [5, 6] } else { [0, 1, 2, 3, 4] } }
 }
 
 fn Session.accepts(edit self, command: Command) -> Bool { not @answer(command).starts_with("ERR") }
@@ -78,13 +86,23 @@ test "the printed order, list and browsing agree with plain lists" (steps: List<
   for step in steps {
     match step {
       :retarget(at_pole) => model = session.retarget(at_pole)
+      :magnitude(magnitude) => {
+        keeps_added = model.ordered.all(n => model.filled.has(n) or limits[n] >= magnitude)
+        expect session.accepts(:magnitude(F64(magnitude))) == keeps_added
+        if keeps_added {
+          model.magnitude = magnitude
+          model.ordered.retain(n => limits[n] >= magnitude)
+          model.filled.retain(n => limits[n] >= magnitude)
+        }
+      }
       :quota(quota) => {
         fits = model.ordered.size <= quota
         expect session.accepts(:quota(quota)) == fits
         if fits { model.quota = quota }
       }
       :add(n) => {
-        fits = model.found.has(n) and not model.ordered.has(n) and model.ordered.size < model.quota
+        fits =
+          model.found().has(n) and not model.ordered.has(n) and model.ordered.size < model.quota
         expect session.accepts(:add("{n}")) == (fits or model.filled.has(n))
         model.filled.retain(other => other != n)
         if fits {
@@ -93,15 +111,15 @@ test "the printed order, list and browsing agree with plain lists" (steps: List<
         }
       }
       :drop(n) => {
-        expect session.accepts(:drop("{n}")) == model.found.has(n)
+        expect session.accepts(:drop("{n}")) == model.found().has(n)
         model.ordered.retain(other => other != n)
         model.filled.retain(other => other != n)
-        model.dropped.push(n)
+        if model.found().has(n) { model.dropped.push(n) }
       }
       :fill => {
         expect session.accepts(:fill)
         usable = model.passing().filter(n => not model.dropped.has(n))
-        allowed = model.found.filter(n => usable.has(n) or model.ordered.has(n))
+        allowed = model.found().filter(n => usable.has(n) or model.ordered.has(n))
         chosen = allowed.filter(n => session.printed(:order).has(n))
         expect chosen.size == min(model.quota, allowed.size)
         expect model.ordered.all(n => chosen.has(n))
@@ -120,11 +138,11 @@ test "the printed order, list and browsing agree with plain lists" (steps: List<
         model.filled.clear()
       }
       :require_kind(kind) => {
-        expect session.accepts(:filter(kind.example().0))
+        expect session.accepts(:filter(kind.example(model.magnitude).0))
         model.conditions.push(kind)
       }
       :remove_kind(kind) => {
-        expect session.accepts(:filter(kind.example().1))
+        expect session.accepts(:filter(kind.example(model.magnitude).1))
         model.conditions.retain(other => other != kind)
       }
       :filter_off => {

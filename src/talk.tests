@@ -4,7 +4,7 @@ import ./helpers { plate_at, star }
 
 fn roomy() -> Capacity { capacity.plan(3, 1 << 30, 0) else panic("three plates fit") }
 
-test "a search, a filter or a fill that is interrupted changes nothing, and can be tried again" {
+test "a search, MAG, filter or fill that is interrupted changes nothing, and can be tried again" {
   plates = List.filled_by(3, at => plate_at(180.0, 0.0, "{1900 + at}-01-01", "P{at}"))
   var session = Session.new(Frozen.of(Catalog.new(plates)))
   _ = session.answer(:target(star(180.0, 0.0)))
@@ -14,6 +14,7 @@ test "a search, a filter or a fill that is interrupted changes nothing, and can 
 
   for request in [Command.add("P1"), :drop("P2"), :browse(none)] { _ = session.answer(request) }
 
+  expect_interrupted(edit session, :magnitude(14.0))
   expect_interrupted(edit session, :filter(:scale(10.0)))
   expect_interrupted(edit session, :fill)
   expect session.answer(:order).ends_with("OK order has 1 of 10 plates\n")
