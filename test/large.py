@@ -2,7 +2,7 @@
 """Runs the built server on a catalog as large as any real archive's.
 
 Every plate covers the pole, over every year that a catalog may have, which is the most work that a
-search, a filter and a fill can be given.
+search, a MAG, a filter and a fill can be given.
 """
 import json
 import os
@@ -12,6 +12,7 @@ import subprocess
 import time
 
 PLATES = 500_000
+EVERY_PLATE = f"OK found {PLATES} plates, 1800-01-01 to 2200-12-28"
 PORT = int(os.environ["PORT"])
 
 
@@ -92,6 +93,23 @@ def check_filters():
     assert caller.ask("FILTER off")[-1] == f"OK passing {PLATES} of {PLATES}"
 
 
+def check_magnitudes():
+    caller, fresh = Caller(), Caller()
+    for line in ("TARGET 0 90 300 -400 12", "SEARCH", "FILTER depth 0", "FILTER clear 0"):
+        caller.ask(line)
+    caller.ask("QUOTA 1000")
+    chosen = caller.ask("FILL")[1:-1]
+    caller.ask(f"BROWSE {chosen[-1].split()[1]}")
+
+    for magnitude in (11, 15.55, 17, 30, -30):
+        target = fresh.ask(f"TARGET 0 90 300 -400 {magnitude}")[0]
+        assert caller.ask(f"MAG {magnitude}") == [target, *fresh.ask("SEARCH")]
+        found = sum(14 + n % 31 / 10 >= magnitude for n in range(PLATES))
+        assert caller.ask("FILTER") == ["filter depth=0 clear=0", f"OK passing {found} of {found}"]
+        chosen = [line for line in chosen if float(line.split()[5][len("limit=") :]) >= magnitude]
+        assert caller.ask("ORDER")[1:-1] == chosen
+
+
 def check_a_busy_caller_holds_up_nobody(line, summary):
     busy, other = Caller(), Caller()
     busy.ask("TARGET 0 90 300 -400 12")
@@ -115,8 +133,10 @@ try:
     assert server.stdout.readline().startswith(b"listening on")
     check_one_caller()
     check_filters()
+    check_magnitudes()
     check_a_busy_caller_holds_up_nobody("FILL", "OK order has 10 of 10 plates")
     check_a_busy_caller_holds_up_nobody("FILTER clear 0", f"OK passing {PLATES} of {PLATES}")
+    check_a_busy_caller_holds_up_nobody("MAG 11", EVERY_PLATE)
     server.terminate()
     assert server.wait(timeout=20) == 0
 finally:

@@ -93,6 +93,8 @@ def everyone_decides(callers, verb, numbers):
 def use_the_most_memory(callers, plates, drops):
     """The server holds on to each of the `drops` plates that a caller drops."""
     everyone_asks(callers, "FILTER clear 1", f"OK passing {plates} of {plates}")
+    everyone_asks(callers, "MAG 16", "OK found 0 plates")
+    everyone_asks(callers, "MAG 12", f"OK found {plates} plates")
 
     # To choose all the years but one takes the largest table.
     for quota in (400, 1000):
@@ -102,6 +104,10 @@ def use_the_most_memory(callers, plates, drops):
     # An added plate takes more memory than one that a fill chose.
     everyone_asks(callers, "UNFILL", "OK order has 0 of 1000 plates")
     everyone_decides(callers, "ADD", range(plates - 1000, plates))
+
+    # A MAG holds the old results while it makes the new.
+    everyone_asks(callers, "MAG 11", f"OK found {plates} plates")
+    everyone_asks(callers, "MAG 16", "ERR too_faint")
 
     # Replies wait in the server while their callers don't read.
     for caller in callers:
