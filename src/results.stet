@@ -79,6 +79,22 @@ pub fn Results.change_filter(edit self, change: Change) {
 
 // Searches again for the same star, and carries the caller's work over to what that finds.
 pub fn Results.set_magnitude(edit self, magnitude: Magnitude) fails Refusal {
+  claim if fails { identical(self, old self) }
+  claim match rules.refusal(old self, :magnitude(magnitude)) {
+    some(reason) => fails reason
+    none => succeeds and rules.is_carried_out(old self, :magnitude(magnitude), self)
+  }
+
+  // It finds what starting again would, and the caller loses no plate that they asked for.
+  claim if succeeds {
+    every number: PlateNumber {
+      @found.has(number)
+        == search(old @catalog, Target { ..old @target, magnitude }).found.has(number)
+    }
+  }
+
+  claim every number in old @order.added { @order.plates.has(number) }
+
   if magnitude == @target.magnitude { return }
 
   var corrected = search(@catalog, Target { ..@target, magnitude })

@@ -8,6 +8,7 @@ import ./filter { Change, Filter }
 import ./order { Order }
 import ./refusal { Refusal }
 import ./results { Results }
+import ./sky { Target }
 
 // Why a command has to be refused once there are results, or none if it has to be carried out.
 pub spec fn refusal(results: Results, command: Command) -> Refusal? {
@@ -85,12 +86,23 @@ pub spec fn is_fresh(results: Results) -> Bool {
 
 // What a command that isn't refused makes of the results.
 pub spec fn is_carried_out(before: Results, command: Command, after: Results) -> Bool {
+  if command is :magnitude(magnitude) and magnitude == before.target.magnitude {
+    return identical(after, before)
+  }
+
   identical(after.catalog, before.catalog)
-    and identical(after.target, before.target)
-    and identical(after.found, before.found)
+    and is_searched(before, command, after)
     and is_filtered(before, command, after)
     and is_browsed(before, command, after)
-    and is_ordered(before, command, after.order)
+    and is_ordered(before, command, after)
+}
+
+// Which plates are found for a target is a claim on Results.
+spec fn is_searched(before: Results, command: Command, after: Results) -> Bool {
+  match command {
+    :magnitude(magnitude) => identical(after.target, Target { ..before.target, magnitude })
+    else => identical(after.target, before.target) and identical(after.found, before.found)
+  }
 }
 
 // Which plates pass a filter is a claim on Results.
@@ -98,6 +110,7 @@ spec fn is_filtered(before: Results, command: Command, after: Results) -> Bool {
   match command {
     :filter(:off) => after.filter == Filter {}
     :filter(change) => is_changed(before.filter, change, after.filter)
+    :magnitude(_) => identical(after.filter, before.filter)
     else => identical(after.filter, before.filter) and after.passing == before.passing
   }
 }
@@ -113,7 +126,7 @@ spec fn is_changed(was: Filter, change: Change, filter: Filter) -> Bool {
 spec fn is_browsed(before: Results, command: Command, after: Results) -> Bool {
   cursor = after.cursor
   match command {
-    :filter(_) => match named(before, none) {
+    :filter(_) | :magnitude(_) => match named(before, none) {
       some(plate) if after.passing.has(plate) => named(after, none) == plate
       else => cursor is none
     }
@@ -125,9 +138,15 @@ spec fn is_browsed(before: Results, command: Command, after: Results) -> Bool {
   }
 }
 
-spec fn is_ordered(before: Results, command: Command, order: Order) -> Bool {
-  was = before.order
+spec fn is_ordered(before: Results, command: Command, after: Results) -> Bool {
+  (was, order) = (before.order, after.order)
   match command {
+    :magnitude(_) => order.quota == was.quota
+      and identical(order.added, was.added)
+      and identical(order.dropped, was.dropped)
+      and every plate: PlateNumber {
+        order.plates.has(plate) == (was.plates.has(plate) and after.found.has(plate))
+      }
     :quota(quota) => order.quota == quota
       and identical(order.plates, was.plates)
       and identical(order.added, was.added)

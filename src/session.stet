@@ -5,7 +5,7 @@ import ./refusal { Refusal }
 import ./reply
 import ./results { Results }
 import ./rules
-import ./sky { Target }
+import ./sky { Magnitude, Target }
 
 // All that comes of a search is inside its Results, so it goes when the target is replaced.
 type Stage = no_target | targeted(Target) | searched(Results)
@@ -21,6 +21,12 @@ spec fn Stage.current_target(self) -> Target? {
     :targeted(target) => target
     :searched(found) => found.target
   }
+}
+
+// 0 and -0 are the same magnitude, so neither replaces the other.
+spec fn Stage.target_at(self, magnitude: Magnitude) -> Target? {
+  target = try @current_target()
+  if magnitude == target.magnitude { target } else { Target { ..target, magnitude } }
 }
 
 spec fn Stage.refusal(self, command: Command) -> Refusal? {
@@ -46,8 +52,12 @@ pub fn Session.answer(edit self, command: Command) -> Text uses nothing {
   // A new target clears the earlier results.
   claim if command is :target(given) { @stage is :targeted(target) and identical(target, given) }
 
-  // Nothing else changes the target, so results are always for the last one that was set.
-  claim command is :target(_) or identical(@stage.current_target(), (old @stage).current_target())
+  // Nothing else changes the target, so results are always for the last one that was set. Only its
+  // magnitude can be corrected.
+  claim command is :target(_) or identical(@stage.current_target(), match command {
+    :magnitude(magnitude) if not reply.is_error(result) => (old @stage).target_at(magnitude)
+    else => (old @stage).current_target()
+  })
 
   // A refused command changes nothing.
   claim if reply.is_error(result) { identical(self, old self) }
