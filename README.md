@@ -44,6 +44,7 @@ OK goodbye
 |-|-|
 | `TARGET ra dec pmra pmdec mag [epoch]` | Sets the star, and clears the earlier results, filter and order |
 | `SEARCH` | Finds the plates that covered the star and were sensitive enough |
+| `MAG mag` | Corrects the star's magnitude and searches again, keeping your work, as below |
 | `FILTER [kind value]` | Sets a condition that they have to pass, as below |
 | `LIST [page]` | Lists those that pass, oldest first, 20 to a page |
 | `BROWSE [plate]`, `NEXT`, `PREV` | Shows one, with the star's distance from each edge and crack |
@@ -86,6 +87,23 @@ all. `FILTER` alone changes nothing. Each form replies with the conditions and t
 Plates that are in the order stay there and count toward their years, passing or not. To choose
 again under a new filter, send `UNFILL` and then `FILL`.
 
+## Correcting the magnitude
+
+After a search, `MAG` sets the star's expected magnitude, from -30 to 30, and searches again:
+
+    > MAG 9
+    target ra=269.452083 dec=4.693333 pmra=-802 pmdec=10362 mag=9 epoch=2000
+    OK found 12 plates, 1894-08-24 to 1987-07-19
+
+You keep your quota, filter, drops and order, and you stay on the browsed plate if it's still
+listed. `FILTER depth` now measures from the new magnitude. A newly found plate isn't put in the
+order, but you can `ADD` it, and a later `FILL` may choose it.
+
+An order only has plates that were found, so a fainter magnitude can rule out some of yours:
+- One that `FILL` chose leaves the order, without being dropped. `ORDER` shows what's left.
+- One that you added is never taken out for you. `MAG` gets `ERR too_faint` and changes nothing,
+  until you `DROP` each added plate whose `limit` is below the new magnitude.
+
 ## The catalog
 
 It's a JSON list of plates, like [sample/plates.json](sample/plates.json), and is read at the start.
@@ -114,10 +132,11 @@ rules in [src/rules.stet](src/rules.stet)), for every command that gets an answe
 - An order never has a plate twice or more plates than its quota, and only has plates that were
   found for its target.
 - A new target leaves no results, and its search begins with no filter, an empty order and a quota
-  of 10. No other command changes the target, and a second search changes nothing.
+  of 10. No other command changes the star's position, drift or epoch, only `MAG` changes its
+  magnitude, and a second search changes nothing.
 - A command gets `ERR` just when the rules refuse it, and then it changes nothing. The one other
-  case is a `SEARCH`, `FILTER` or `FILL` that is interrupted, which gets `ERR busy` and changes
-  nothing either.
+  case is a `SEARCH`, `MAG`, `FILTER` or `FILL` that is interrupted, which gets `ERR busy` and
+  changes nothing either.
 - A search keeps exactly the plates that are sensitive enough and have the star's spot on the glass,
   edges included. Working out the spot is only tested, and rounding decides a star that is within a
   hair of an edge.
@@ -126,6 +145,11 @@ rules in [src/rules.stet](src/rules.stet)), for every command that gets an answe
   rounded depth, and whether the star is clear of its edges and cracks, is only tested.
 - `FILTER` changes just the conditions that it names, and never the order or the drops. With no
   conditions, every found plate passes. You stay on the browsed plate just when it still passes.
+- After `MAG`, the found plates are exactly those that a new `TARGET` and `SEARCH` would find. It
+  never changes the quota, the filter's conditions, the drops or the plates that you added. It puts
+  no plate in the order, and takes out just those that are no longer found. You stay on the browsed
+  plate just when it's still listed. The magnitude that's already set changes nothing. After a
+  search, it's refused just when a plate that you added has a limit below the new magnitude.
 - `ADD`, `DROP`, `QUOTA`, `BROWSE`, `NEXT` and `PREV` make their one change, and no other. `LIST`,
   `ORDER`, `HELP` and `FILTER` alone make none.
 - `FILL` keeps the plates that are in the order, and chooses only usable ones, which pass and aren't
@@ -138,7 +162,8 @@ rules in [src/rules.stet](src/rules.stet)), for every command that gets an answe
 
 It's also proved that the catalog keeps every plate that was read, unless two have the same id, and
 that the allowances for calls, searches, filters and fills add up to no more than two thirds of the
-memory limit. That those allowances are enough, and that the server keeps to them, is only tested.
+memory limit, where a `MAG` counts as a search. That those allowances are enough, and that the
+server keeps to them, is only tested.
 
 Only tested:
 - The star's motion and its spot on the glass, against separate spherical trigonometry, including at
@@ -148,15 +173,15 @@ Only tested:
   evenly spaced as they can be, against trying every choice.
 - Reading commands and the catalog's file, and that a line that isn't understood changes nothing.
 - The text of replies, including that a printed order or page has the right plates, and the count
-  and dates that `SEARCH` reports.
+  and dates that `SEARCH` and `MAG` report.
 - The connection: that each line gets its reply, the timeouts, that a full server turns a newcomer
   away and keeps a slow typist, and that callers don't affect each other. The compiler does check
   that carrying out a command reaches no shared state. The interrupted `ERR busy` is tested without
   a connection.
-- That a `SEARCH`, `FILTER` or `FILL`, which runs on a copy of the session, hands back the changed
-  copy.
-- Size: with 500,000 plates that all show the star, a search or a filter takes about 0.1 s, and a
-  fill 0.4 s.
+- That a `SEARCH`, `MAG`, `FILTER` or `FILL`, which runs on a copy of the session, hands back the
+  changed copy.
+- Size: with 500,000 plates that all show the star, a search or a filter takes about 0.1 s, a `MAG`
+  as long as the two together, and a fill 0.4 s.
 
 Ranges of numbers are checked as they come in. Arithmetic and indexes are checked at run time where
 they aren't proved safe, as are a few assumptions of `FILL`'s. A failure there would end only that
