@@ -127,8 +127,9 @@ takes 20 to 30 callers, and it won't start with less than about 300 MB.
 
 ## What's proved, and what's tested
 
-Proved, from a command that has been read to the state that it leaves (`Session.answer`, with the
-rules in [src/rules.stet](src/rules.stet)), for every command that gets an answer:
+The proofs cover what each command does to your target, results and order, once it has been read
+(`Session.answer`, with the rules in [src/rules.stet](src/rules.stet)). For every command that gets
+an answer:
 - An order never has a plate twice or more plates than its quota, and only has plates that were
   found for its target.
 - A new target leaves no results, and its search begins with no filter, an empty order and a quota
@@ -138,18 +139,17 @@ rules in [src/rules.stet](src/rules.stet)), for every command that gets an answe
   case is a `SEARCH`, `MAG`, `FILTER` or `FILL` that is interrupted, which gets `ERR busy` and
   changes nothing either.
 - A search keeps exactly the plates that are sensitive enough and have the star's spot on the glass,
-  edges included. Working out the spot is only tested, and rounding decides a star that is within a
-  hair of an edge.
+  edges included.
 - The list, which is also what you browse, has exactly the found plates that meet all your
-  conditions. Each is there once, by date and then by id, and on one page. Working out a plate's
-  rounded depth, and whether the star is clear of its edges and cracks, is only tested.
+  conditions. Each is there once, by date and then by id, and on one page.
 - `FILTER` changes just the conditions that it names, and never the order or the drops. With no
   conditions, every found plate passes. You stay on the browsed plate just when it still passes.
-- After `MAG`, the found plates are exactly those that a new `TARGET` and `SEARCH` would find. It
-  never changes the quota, the filter's conditions, the drops or the plates that you added. It puts
-  no plate in the order, and takes out just those that are no longer found. You stay on the browsed
-  plate just when it's still listed. The magnitude that's already set changes nothing. After a
-  search, it's refused just when a plate that you added has a limit below the new magnitude.
+- After `MAG`, the found plates are exactly those that a new `TARGET` and `SEARCH` would find. You
+  stay on the browsed plate just when it's still listed.
+- `MAG` keeps your quota, your filter's conditions, your drops and the plates that you added. It puts
+  no plate in the order, and takes out just those that `FILL` chose and that are no longer found.
+- After a search, `MAG` is refused just when a plate that you added has a limit below the new
+  magnitude. Giving the magnitude that's already set changes nothing.
 - `ADD`, `DROP`, `QUOTA`, `BROWSE`, `NEXT` and `PREV` make their one change, and no other. `LIST`,
   `ORDER`, `HELP` and `FILTER` alone make none.
 - `FILL` keeps the plates that are in the order, and chooses only usable ones, which pass and aren't
@@ -157,8 +157,13 @@ rules in [src/rules.stet](src/rules.stet)), for every command that gets an answe
   while a year with a usable plate has none, counting the ordered plates whether or not they pass.
 - `UNFILL` leaves exactly the plates that you added and haven't since dropped, and changes nothing
   else.
-- Within a year, `FILL` takes the best ranked usable plates, and the oldest of a tie. Working out a
-  plate's rank, from its marks, depth and room, is only tested.
+- Within a year, `FILL` takes the best ranked usable plates, and the oldest of a tie.
+
+**The measurements that these rules use are only tested:** the star's spot, its distances from edges
+and cracks, a plate's depth, and its rank (unmarked first, then deeper, then farther from an edge).
+Rounding can put an exact distance on the wrong side of a bound. So a star that is exactly on an edge
+may be missed, one exactly C mm clear may fail `FILTER clear C`, one exactly 3 mm away may be marked,
+and `FILL` may take the later of two equally good plates. [REVIEWS.md](REVIEWS.md) has examples.
 
 It's also proved that the catalog keeps every plate that was read, unless two have the same id, and
 that the allowances for calls, searches, filters and fills add up to no more than two thirds of the
@@ -178,8 +183,8 @@ Only tested:
   away and keeps a slow typist, and that callers don't affect each other. The compiler does check
   that carrying out a command reaches no shared state. The interrupted `ERR busy` is tested without
   a connection.
-- That a `SEARCH`, `MAG`, `FILTER` or `FILL`, which runs on a copy of the session, hands back the
-  changed copy.
+- That a `SEARCH`, `MAG`, `FILTER` or `FILL` gets `ERR busy` only if it's interrupted, and that
+  otherwise its result, which is worked out on another thread, is kept for your next command.
 - Size: with 500,000 plates that all show the star, a search or a filter takes about 0.1 s, a `MAG`
   as long as the two together, and a fill 0.4 s.
 
