@@ -1,6 +1,11 @@
 // These tests run the real main on a simulated network and clock.
 import tasks
+import vectors { vec2 }
 import server/scenarios { checkpoint, send_sigterm, wait, write_bytes }
+import ./command { Command }
+import ./helpers { plate_at, star }
+import ./plate { Crack, Length, Plate }
+import ./session { Session }
 
 const arguments = ["--listen", "127.0.0.1:8090", "--catalog", "plates.json"]
 
@@ -242,6 +247,48 @@ test "each browsed plate has its own date's position, both marks and every crack
       "OK plate 4 of 4",
     ])
   })
+}
+
+type PointCount = Int where 0 <= it <= 30_000
+type CrackSize = Int where 1 <= it <= 30_000
+
+test "the memory that's allowed for a call holds any reply twice over" (
+  points: PointCount,
+  crack_size: CrackSize,
+  side_mm: Length,
+  is_first: Bool,
+) {
+  // The far corner prints the longest numbers.
+  corner = List.filled(crack_size, vec2(side_mm, side_mm))
+  cracked = Plate {
+    ..plate_at(180.0, 0.0, if is_first { "1800-01-01" } else { "2000-01-01" }, "cracked"),
+    width_mm: side_mm,
+    height_mm: side_mm,
+    cracks: List.filled(points.ceil_div(crack_size), corner),
+  }
+
+  plates = Frozen.of(Catalog.new([plate_at(180.0, 0.0), cracked]))
+  allowed = talk.options(plates, capacity_for(plates)).memory_per_connection
+  var caller = Session.new(plates)
+  for request in [
+    Command.target(star(180.0, 0.0)),
+    :search,
+    :list(1),
+    :browse(none),
+    :next,
+    :fill,
+  ] {
+    expect 2 * caller.answer(request).size <= allowed
+  }
+}
+
+test "plates with up to 100 crack points cost no places" {
+  whole = plate_at(180.0, 0.0)
+  crack_size = each(1, 2, 100)
+  crack: Crack = List.filled(crack_size, vec2(200.0, 100.0))
+  cracks: List<Crack> = List.filled(100 / crack_size, crack)
+  cracked = Catalog.new([Plate { ..whole, cracks }, Plate { ..whole, id: "A2", cracks }])
+  expect capacity_for(cracked) == capacity_for(Catalog.new([whole, Plate { ..whole, id: "A2" }]))
 }
 
 // The ids of the plates in a reply, or else its error's code.

@@ -7,15 +7,17 @@ order.
 import contextlib
 import json
 import os
+import random
 import subprocess
+import time
 
 from memory import FULL, PORT, Caller, everyone_asks
 
 
 @contextlib.contextmanager
-def full_server(cracks, megabytes):
+def full_server(cracks, megabytes, size=(250, 200)):
     """Yields as many callers as the server lets in. Each has ordered a, and b has the cracks."""
-    glass = {"date": "1900-01-01", "ra": 0, "dec": 90, "width_mm": 250, "height_mm": 200}
+    glass = {"date": "1900-01-01", "ra": 0, "dec": 90, "width_mm": size[0], "height_mm": size[1]}
     glass |= {"arcsec_per_mm": 60, "limiting_magnitude": 15}
     points = [[{"x": x, "y": y} for x, y in crack] for crack in cracks]
     with open("plates.json", "w") as file:
@@ -66,6 +68,33 @@ def check_everyone_browses(cracks, megabytes):
         everyone_asks(callers, "ORDER", "OK order has 1 of 10 plates")
 
 
+def check_drawn_cracks(seed):
+    """From many chips to one long crack, with the longest numbers, and nobody reads for a while."""
+    draw = random.Random(seed)
+    megabytes = draw.choice([32, 64, 96])
+    points = draw.randrange(300, 1500) * megabytes
+    longest = [1, 3, 100, points][seed % 4]
+    cracks = []
+    while points > 0:
+        size = min(draw.randint(1, longest), points)
+        cracks.append([(draw.randint(9990, 10_000), 10_000) for _ in range(size)])
+        points -= size
+
+    with full_server(cracks, megabytes, size=(10_000, 10_000)) as callers:
+        assert callers
+        for caller in callers:
+            caller.send("BROWSE b", "PREV", "NEXT")
+        time.sleep(3)  # longer than the listener would wait in a large send, with memory low
+        for caller in callers:
+            paths = read_paths(caller)
+            assert sorted(path.count(",") for path in paths) == sorted(map(len, cracks))
+            caller.expect("OK plate 1 of 2")
+            assert read_paths(caller) == paths
+        everyone_asks(callers, "ORDER", "OK order has 1 of 10 plates")
+
+
+for seed in range(4):
+    check_drawn_cracks(seed)
 check_everyone_browses([[(i / 200, 120) for i in range(50_000)]], megabytes=64)
 check_everyone_browses([[(i / 100, 120)] for i in range(20_000)], megabytes=64)
 check_everyone_browses([[(i / 400, 120) for i in range(100_000)]], megabytes=512)
