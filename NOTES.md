@@ -28,6 +28,7 @@
 11. After `MAG`, the found plates are exactly those that a new `TARGET` and `SEARCH` with that
     magnitude would find.
 12. `MAG` never changes the star's position, drift or epoch, or my quota or my filter's conditions.
+13. Everyone who is let in is answered, whatever plates the others browse.
 
 ## Other rules
 The owner has made these decisions:
@@ -42,8 +43,9 @@ The owner has made these decisions:
   Barnard's Star, the worst case, leaving out radial velocity is about 7 arcseconds in 1894.
 - **A crack only marks a plate.** The plate still covered the star, so it's found, and the server
   prefers a sounder plate of the same year.
-- **Memory is allowed for the worst case,** in which every search finds every plate. The server
-  takes no more callers than it can be sure to answer.
+- **Memory is allowed for the worst case,** in which every search finds every plate, and every
+  caller browses the most cracked one. The server takes no more callers than it can be sure to
+  answer, and `BROWSE` prints every point.
 
 The rest are details:
 - A star that is exactly on a plate's edge is covered, and one exactly at its limiting magnitude is

@@ -121,9 +121,13 @@ The server won't start on a bad record or a repeated id, and says which.
 
 ## Memory
 
-The server lets in only as many callers as it could answer if every search found every plate. It
-goes by `STET_MEMORY`, or else the container's or the machine's memory. With 500,000 plates, 512 MB
-takes 20 to 30 callers, and it won't start with less than about 300 MB.
+The server lets in only as many callers as it could answer if every search found every plate, and
+they all browsed the most cracked one. It goes by `STET_MEMORY`, or else the container's or the
+machine's memory, and won't start if it couldn't answer even one. With 500,000 plates, 512 MB takes
+20 to 30 callers, and it won't start with less than about 300 MB.
+
+Up to 100 crack points on each plate cost no places. With one crack of 100,000 points, a small
+catalog takes about 60 callers in 512 MB, where it would take about 400 without.
 
 ## What's proved, and what's tested
 
@@ -167,8 +171,8 @@ and `FILL` may take the later of two equally good plates. [REVIEWS.md](REVIEWS.m
 
 It's also proved that the catalog keeps every plate that was read, unless two have the same id, and
 that the allowances for calls, searches, filters and fills add up to no more than two thirds of the
-memory limit, where a `MAG` counts as a search. That those allowances are enough, and that the
-server keeps to them, is only tested.
+memory limit, where a `MAG` counts as a search. That those allowances are enough, even to browse a
+finely cracked plate, and that the server keeps to them, is only tested.
 
 Only tested:
 - The star's motion and its spot on the glass, against separate spherical trigonometry, including at

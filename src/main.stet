@@ -10,6 +10,7 @@ import tasks
 import server/listener
 import ./capacity { Capacity }
 import ./catalog { Catalog }
+import ./reply
 import ./talk
 
 data Options {
@@ -27,7 +28,7 @@ fn main() {
   has_listened = listener.serve(
     address.host,
     address.port,
-    talk.options(plates, room),
+    talk.options(room),
     port => Console.line("listening on {address.line_with_port(port)}"),
     connection => talk.handle_connection(edit connection, plates, room),
     talk.send_goodbye,
@@ -38,6 +39,9 @@ fn main() {
 fn capacity_for(plates: Catalog) -> Capacity {
   limit = runtime.read(:memory_limit) else Size.max_items()
   used = runtime.read(:memory) else 0
-  capacity.plan(plates.plates.size, limit, used)
+  var crack_bytes: Size = 0
+  for glass in plates.plates { crack_bytes = max(crack_bytes, reply.crack_bytes(glass)) }
+
+  capacity.plan(plates.plates.size, crack_bytes, limit, used)
     else fail settings.invalid("STET_MEMORY", "there's too little memory to search this catalog")
 }

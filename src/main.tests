@@ -268,7 +268,7 @@ test "the memory that's allowed for a call holds any reply twice over" (
   }
 
   plates = Frozen.of(Catalog.new([plate_at(180.0, 0.0), cracked]))
-  allowed = talk.options(plates, capacity_for(plates)).memory_per_connection
+  allowed = talk.options(capacity_for(plates)).memory_per_connection
   var caller = Session.new(plates)
   for request in [
     Command.target(star(180.0, 0.0)),

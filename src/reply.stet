@@ -4,7 +4,7 @@ import ./catalog { Catalog }
 import ./command { ParseError }
 import ./filter { Filter }
 import ./order { Order }
-import ./plate { Crack, Margins, Point, Sighting }
+import ./plate { Crack, Margins, Plate, Sighting }
 import ./refusal { Refusal }
 import ./results { Results }
 import ./rules
@@ -114,16 +114,25 @@ pub fn browsed(results: Results) -> Text fails Refusal {
   Sighting { plate: glass, spot } = sighting
   star = sky.position_of(results.target.direction_on(glass.date))
   Margins { left, right, bottom, top } = sighting.margins()
-  lines: List<Text> = [
-    plate_line(sighting),
-    "star {coordinates(star.ra, star.dec)}",
-    "edges left={mm(left)} right={mm(right)} bottom={mm(bottom)} top={mm(top)}",
-  ]
-  cracks = glass.cracks.sorted_by(crack => plate.distance_to_crack(spot, crack))
-  ok(
-    "plate {position + 1} of {results.passing.size}",
-    lines + cracks.map(crack => crack_line(spot, crack)),
-  )
+  var text = "{plate_line(sighting)}\nstar {coordinates(star.ra, star.dec)}\n"
+  text.add("edges left={mm(left)} right={mm(right)} bottom={mm(bottom)} top={mm(top)}\n")
+  last_line = ok("plate {position + 1} of {results.passing.size}")
+
+  // The cracks may take megabytes, so they're written in place, and the text is never copied.
+  text.reserve(crack_bytes(glass) + last_line.size)
+  distances = glass.cracks.map(crack => plate.distance_to_crack(spot, crack))
+  var nearest_first = List.filled_by(distances.size, at => at)
+  nearest_first.sort_by(at => distances[at])
+  for at in nearest_first { add_crack_line(edit text, distances[at], glass.cracks[at]) }
+
+  text.add(last_line)
+  text
+}
+
+// The most that a plate's cracks can add to the reply that browses it.
+pub fn crack_bytes(glass: Plate) -> Size {
+  (per_crack, per_point) = ("crack distance=14142.14 path=".size, "10000.00,10000.00;".size)
+  glass.cracks.sum(crack => per_crack + per_point * crack.size)
 }
 
 pub fn order_changed(order: Order) -> Text {
@@ -171,9 +180,14 @@ fn plate_line(sighting: Sighting) -> Text {
   line
 }
 
-fn crack_line(spot: Point, crack: Crack) -> Text {
-  path = crack.map(point => "{mm(point.x)},{mm(point.y)}").join(";")
-  "crack distance={mm(plate.distance_to_crack(spot, crack))} path={path}"
+fn add_crack_line(edit text: Text, distance: F64, crack: Crack) {
+  text.add("crack distance={mm(distance)} path=")
+  for at, point in crack {
+    if at > 0 { text.push(';') }
+    text.add("{mm(point.x)},{mm(point.y)}")
+  }
+
+  text.push('\n')
 }
 
 fn mm(length: F64) -> Text { length.to_fixed(2) }

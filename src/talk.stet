@@ -11,14 +11,14 @@ import ./session { Session }
 
 const max_line_size = 1024
 
-pub fn options(catalog: Catalog, room: Capacity) -> listener.Options {
+pub fn options(room: Capacity) -> listener.Options {
   listener.Options {
     idle_timeout: 30m,  // A person may study a plate for a while between two commands.
     read_timeout: 60s,
     shutdown_timeout: 4s,
     files_per_connection: 0,
     max_connections: room.calls,
-    memory_per_connection: capacity.bytes_per_call(catalog.plates.size),
+    memory_per_connection: room.bytes_per_call,
   }
 }
 

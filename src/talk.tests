@@ -2,7 +2,9 @@ import tasks
 import server/scenarios { wait, write_bytes }
 import ./helpers { plate_at, star }
 
-fn roomy() -> Capacity { capacity.plan(3, 1 << 30, 0) else panic("three plates fit") }
+fn roomy() -> Capacity {
+  capacity.plan(3, 0, 1 << 30, 0) else panic("three plates fit")
+}
 
 test "a search, MAG, filter or fill that is interrupted changes nothing, and can be tried again" {
   plates = List.filled_by(3, at => plate_at(180.0, 0.0, "{1900 + at}-01-01", "P{at}"))
@@ -35,7 +37,7 @@ fn serve_one_caller() -> u8 {
   has_listened = listener.serve(
     "127.0.0.1",
     8090,
-    listener.Options { ..options(plates, roomy()), max_connections: 1 },
+    listener.Options { ..options(roomy()), max_connections: 1 },
     port => Console.line("listening on 127.0.0.1:{port}"),
     connection => handle_connection(edit connection, plates, roomy()),
     send_goodbye,

@@ -44,9 +44,12 @@ def plate(n):
     return {"id": plate_id(n), "date": f"{1800 + n % 401}-01-01", "ra": 0, "dec": 90, **glass}
 
 
-def start(port, plates, megabytes):
+def start(port, plates, megabytes, chips=0):
+    """The first plate has the chips."""
+    records = [plate(n) for n in range(plates)]
+    records[0]["cracks"] = [[{"x": 9999, "y": 4}]] * chips
     with open(f"{port}.json", "w") as file:
-        json.dump([plate(n) for n in range(plates)], file)
+        json.dump(records, file)
     return subprocess.Popen(
         [os.environ["PROGRAM"], "--listen", f"127.0.0.1:{port}", "--catalog", f"{port}.json"],
         stdout=subprocess.PIPE,
@@ -55,9 +58,9 @@ def start(port, plates, megabytes):
 
 
 @contextlib.contextmanager
-def full_server(port, plates, megabytes):
+def full_server(port, plates, megabytes, chips):
     """Yields as many callers as the server lets in, each with a search that found every plate."""
-    server = start(port, plates, megabytes)
+    server = start(port, plates, megabytes, chips)
     try:
         assert server.stdout.readline().startswith(b"listening on")
         callers = []
@@ -111,19 +114,20 @@ def use_the_most_memory(callers, plates, drops):
 
     # Replies wait in the server while their callers don't read.
     for caller in callers:
-        caller.send(*["ORDER"] * 40)
+        caller.send(*["ORDER", "BROWSE"] * 40)
     time.sleep(3)  # longer than the listener would wait in a large send, with memory low
     for caller in callers:
         for _ in range(40):
             caller.expect("OK order has 1000 of 1000 plates")
+            caller.expect("OK plate 1 of")
 
     everyone_decides(callers, "DROP", range(plates - drops, plates))
     everyone_asks(callers, "FILTER off", f"OK passing {plates} of {plates}")
     everyone_asks(callers, "FILL", f"OK order has {min(plates - drops, 1000)} of 1000 plates")
 
 
-def check_a_full_server(port, plates, megabytes, drops):
-    with full_server(port, plates, megabytes) as callers:
+def check_a_full_server(port, plates, megabytes, drops, chips):
+    with full_server(port, plates, megabytes, chips) as callers:
         assert len(callers) >= 20, "turning everyone away is no answer"
         use_the_most_memory(callers, plates, drops)
 
@@ -141,9 +145,10 @@ if __name__ == "__main__":
     check_too_little_memory()
     with multiprocessing.Pool(3) as pool:
         cases = [
-            # port, plates, megabytes, drops
-            (PORT, 1_000, 32, 1_000),
-            (PORT + 1, 33_000, 96, 33_000),
-            (PORT + 2, 500_000, 512, 500),
+            # port, plates, megabytes, drops, chips
+            (PORT, 1_000, 32, 1_000, 100),
+            (PORT + 1, 33_000, 96, 33_000, 100),
+            (PORT + 2, 500_000, 512, 500, 100),
+            (PORT + 3, 1_000, 64, 1_000, 8_000),
         ]
         pool.starmap(check_a_full_server, cases)
