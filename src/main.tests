@@ -671,8 +671,9 @@ fn barnards_line(magnitude: Str) -> Text {
   "target ra=269.452083 dec=4.693333 pmra=-802 pmdec=10362 mag={magnitude} epoch=2000"
 }
 
-fn set_magnitude(magnitude: Str, found: Str) {
-  exchange("MAG {magnitude}", [barnards_line(magnitude), "OK found {found}"])
+fn set_magnitude(magnitude: Str, found: Str, removed: [Str] = []) {
+  lines = removed.map(id => "removed {id}\n").join("")
+  expect send("a", "MAG {magnitude}\n") == "{barnards_line(magnitude)}\n{lines}OK found {found}\n"
 }
 
 fn expect_magnitude(magnitude: Str) {
@@ -758,6 +759,7 @@ test "a plate that a fill chose leaves the order once it's no longer found" with
   with_sample(() => {
     _ = send("a", "QUOTA 4\n")
     expect ask("FILL") == "B-0412 R-0310 R-1422 S-2208"
+    set_magnitude("15", deepest_8, removed: ["B-0412"])
     set_magnitude("15", deepest_8)
     expect_plates("ORDER", "R-0310 R-1422 S-2208", "order has 3 of 4 plates")
 
@@ -765,6 +767,22 @@ test "a plate that a fill chose leaves the order once it's no longer found" with
     set_magnitude("9.5", all_11)
     expect ask("ORDER") == "R-0310 R-1422 S-2208"
     expect ask("FILL") == "B-0412 R-0310 R-1422 S-2208"
+  })
+}
+
+test "a mistyped MAG names each plate that it takes out of the order" with scenarios {
+  with_sample(() => {
+    _ = send("a", "QUOTA 4\nFILTER scale 10\nFILL\nFILTER off\n")
+    exchange("MAG 19", [
+      "target ra=269.452083 dec=4.693333 pmra=-802 pmdec=10362 mag=19 epoch=2000",
+      "removed R-0201",
+      "removed R-0208",
+      "removed R-0310",
+      "removed R-1422",
+      "OK found 2 plates, 1963-08-14 to 1987-07-19",
+    ])
+    set_magnitude("9.5", all_11)
+    expect_plates("ORDER", "", "order has 0 of 4 plates")
   })
 }
 
@@ -778,9 +796,9 @@ test "MAG is refused while it would lose a plate that was added" with scenarios 
     expect send("a", "ORDER\n") == order
     expect_plates("NEXT", "B-1187", "plate 3 of 11")
 
-    set_magnitude("15", deepest_8)
+    set_magnitude("15", deepest_8, removed: ["B-0412"])
     exchange("DROP R-0201", ["OK order has 1 of 3 plates"])
-    set_magnitude("22", "0 plates")
+    set_magnitude("22", "0 plates", removed: ["S-2208"])
     expect_plates("ORDER", "", "order has 0 of 3 plates")
   })
 }

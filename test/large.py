@@ -103,11 +103,13 @@ def check_magnitudes():
 
     for magnitude in (11, 15.55, 17, 30, -30):
         target = fresh.ask(f"TARGET 0 90 300 -400 {magnitude}")[0]
-        assert caller.ask(f"MAG {magnitude}") == [target, *fresh.ask("SEARCH")]
+        kept = [line for line in chosen if float(line.split()[5][len("limit=") :]) >= magnitude]
+        removed = [f"removed {line.split()[1]}" for line in chosen if line not in kept]
+        assert caller.ask(f"MAG {magnitude}") == [target, *removed, *fresh.ask("SEARCH")]
         found = sum(14 + n % 31 / 10 >= magnitude for n in range(PLATES))
         assert caller.ask("FILTER") == ["filter depth=0 clear=0", f"OK passing {found} of {found}"]
-        chosen = [line for line in chosen if float(line.split()[5][len("limit=") :]) >= magnitude]
-        assert caller.ask("ORDER")[1:-1] == chosen
+        assert caller.ask("ORDER")[1:-1] == kept
+        chosen = kept
 
 
 def check_a_busy_caller_holds_up_nobody(line, summary):
