@@ -168,3 +168,36 @@ test "the printed order, list and browsing agree with plain lists" (steps: List<
     }
   }
 }
+
+fn Step.commands(self) -> List<Command> {
+  match self {
+    :retarget(at_pole) => [:target(star(0.0, if at_pole { 90.0 } else { 0.0 })), :search]
+    :magnitude(magnitude) => [:magnitude(F64(magnitude))]
+    :quota(quota) => [:quota(quota)]
+    :add(n) => [:add("{n}")]
+    :drop(n) => [:drop("{n}")]
+    :fill => [:fill]
+    :unfill => [:unfill]
+    :require_kind(kind) => [:filter(kind.example(10).0)]
+    :remove_kind(kind) => [:filter(kind.example(10).1)]
+    :filter_off => [:filter(:off)]
+    :browse(n) => [:browse("{n}")]
+  }
+}
+
+test "a plate leaves the order only if the caller asks, or else the reply names it" (
+  steps: List<Step>,
+) {
+  var session = Session.new(small_catalog())
+  _ = session.retarget(false)
+  for step in steps {
+    for command in step.commands() {
+      before = session.printed(:order)
+      named =
+        session.answer(command).lines().filter_map(line => line.strip_prefix("removed ")?.to_int())
+      after = session.printed(:order)
+      was_asked = command is :target(_) | :drop(_) | :unfill
+      expect named == before.filter(n => not was_asked and not after.has(n))
+    }
+  }
+}
