@@ -1,11 +1,7 @@
 # Notes
 
 ## Open questions
-- **What should `MAG` do with an ordered plate that is too shallow for the new magnitude?** The
-  ticket doesn't say. Keeping the plate would break rule 4, and taking out one that the caller added
-  would break rule 10. So for now a plate that `FILL` chose leaves the order, and an added one makes
-  `MAG` fail with `ERR too_faint` until the caller drops it. The reply that the ticket gives has no
-  place to say that plates left, so the caller only sees that in `ORDER`.
+None.
 
 ## Rules that must always hold
 1. A search finds every plate that had my star on it on the plate's own date, and was sensitive
@@ -29,6 +25,7 @@
     magnitude would find.
 12. `MAG` never changes the star's position, drift or epoch, or my quota or my filter's conditions.
 13. Everyone who is let in is answered, whatever plates the others browse.
+14. `MAG` names exactly the plates that it takes out of my order.
 
 ## Other rules
 The owner has made these decisions:
@@ -46,6 +43,8 @@ The owner has made these decisions:
 - **Memory is allowed for the worst case,** in which every search finds every plate, and every
   caller browses the most cracked one. The server takes no more callers than it can be sure to
   answer, and `BROWSE` prints every point.
+- **`MAG` takes out only what `FILL` chose.** Such a plate leaves the order, undropped, when it's no
+  longer found. One that the caller added makes `MAG` refuse.
 
 The rest are details:
 - A star that is exactly on a plate's edge is covered, and one exactly at its limiting magnitude is
@@ -56,8 +55,8 @@ The rest are details:
   the quota back to 10, even if it names the same star. A refused command changes nothing.
 - A second `SEARCH` for the same target keeps the filter, the order and the place in browsing, and
   reports all the plates that were found.
-- `MAG` chooses no plates for the order. One that `FILL` chose leaves it if it's no longer found. It
-  isn't dropped, and doesn't come back by itself if a later `MAG` finds it again.
+- `MAG` chooses no plates for the order. One that it took out doesn't come back by itself if a later
+  `MAG` finds it again.
 - A drop outlasts every `MAG`, even one that doesn't find the plate.
 - A `MAG` with the magnitude that's already set succeeds, and changes nothing.
 - A filter's bounds are inclusive. A plate's depth is rounded to the nearest thousandth before it's

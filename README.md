@@ -100,7 +100,8 @@ listed. `FILTER depth` now measures from the new magnitude. A newly found plate 
 order, but you can `ADD` it, and a later `FILL` may choose it.
 
 An order only has plates that were found, so a fainter magnitude can rule out some of yours:
-- One that `FILL` chose leaves the order, without being dropped. `ORDER` shows what's left.
+- One that `FILL` chose leaves the order, without being dropped. After the target, the reply has a
+  line such as `removed R-0201` for each, in the order's own sequence, which is oldest first.
 - One that you added is never taken out for you. `MAG` gets `ERR too_faint` and changes nothing,
   until you `DROP` each added plate whose `limit` is below the new magnitude.
 
@@ -151,7 +152,8 @@ an answer:
 - After `MAG`, the found plates are exactly those that a new `TARGET` and `SEARCH` would find. You
   stay on the browsed plate just when it's still listed.
 - `MAG` keeps your quota, your filter's conditions, your drops and the plates that you added. It puts
-  no plate in the order, and takes out just those that `FILL` chose and that are no longer found.
+  no plate in the order, and takes out just those that `FILL` chose and that are no longer found. Its
+  reply is made from exactly those, in the order's sequence.
 - After a search, `MAG` is refused just when a plate that you added has a limit below the new
   magnitude. Giving the magnitude that's already set changes nothing.
 - `ADD`, `DROP`, `QUOTA`, `BROWSE`, `NEXT` and `PREV` make their one change, and no other. `LIST`,

@@ -71,16 +71,18 @@ pub fn Order.unfill(edit self) {
   @plates.retain(plate => @added.has(plate))
 }
 
-// Takes out the server's choices that aren't among these. Only the caller may take out a plate that
-// they added, so it's refused if one of those would have to go.
-pub fn Order.keep_only(edit self, found: BitSet) fails Refusal {
+// Takes out the server's choices that aren't among these, and returns them, oldest first. Only the
+// caller may take out a plate that they added, so it's refused if one of those would have to go.
+pub fn Order.keep_only(edit self, found: BitSet) -> List<PlateNumber> fails Refusal {
   claim fails == any plate in old @added { not found.has(plate) }
   claim every plate: PlateNumber {
     @plates.has(plate) == ((old @plates).has(plate) and (fails or found.has(plate)))
   }
 
   if @added.any(plate => not found.has(plate)) { fail Refusal.too_faint }
+  leaving = @oldest_first().filter(plate => not found.has(plate))
   @plates.retain(plate => found.has(plate))
+  leaving
 }
 
 // The plate needn't be in the order, so that a caller can rule one out while browsing.

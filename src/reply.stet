@@ -1,6 +1,6 @@
 // The words of each reply. A reply is any number of lines of data, and then one line that begins
 // with OK or ERR.
-import ./catalog { Catalog }
+import ./catalog { Catalog, PlateNumber }
 import ./command { ParseError }
 import ./filter { Filter }
 import ./order { Order }
@@ -74,10 +74,11 @@ pub fn searched(results: Results) -> Text {
   ok(search_summary(results))
 }
 
-pub fn magnitude_set(results: Results) -> Text {
+pub fn magnitude_set(results: Results, removed: [PlateNumber]) -> Text {
   claim not is_error(result)
 
-  ok(search_summary(results), [target_line(results.target)])
+  lines = removed.map(number => "removed {results.catalog.plates[number].id}")
+  ok(search_summary(results), [target_line(results.target)] + lines)
 }
 
 fn search_summary(results: Results) -> Text {

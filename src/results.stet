@@ -77,9 +77,11 @@ pub fn Results.change_filter(edit self, change: Change) {
   @apply_filter(@filter.after(change), @browsed())
 }
 
-// Searches again for the same star, and carries the caller's work over to what that finds.
-pub fn Results.set_magnitude(edit self, magnitude: Magnitude) fails Refusal {
+// Searches again for the same star, and carries the caller's work over to what that finds. Returns
+// the plates that left the order.
+pub fn Results.set_magnitude(edit self, magnitude: Magnitude) -> List<PlateNumber> fails Refusal {
   claim if fails { identical(self, old self) }
+  claim if succeeds { result == rules.taken_out((old self).order, @order) }
   claim match rules.refusal(old self, :magnitude(magnitude)) {
     some(reason) => fails reason
     none => succeeds and rules.is_carried_out(old self, :magnitude(magnitude), self)
@@ -95,14 +97,15 @@ pub fn Results.set_magnitude(edit self, magnitude: Magnitude) fails Refusal {
 
   claim every number in old @order.added { @order.plates.has(number) }
 
-  if magnitude == @target.magnitude { return }
+  if magnitude == @target.magnitude { return [] }
 
   var corrected = search(@catalog, Target { ..@target, magnitude })
   var order = copy @order
-  order.keep_only(corrected.found)
+  removed = order.keep_only(corrected.found)
   corrected.order = order
   corrected.apply_filter(@filter, @browsed())
   self = corrected
+  removed
 }
 
 fn Results.browsed(self) -> PlateNumber? { @cursor.map(at => @passing[at]) }

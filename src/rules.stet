@@ -52,6 +52,11 @@ spec fn loses_added_plate(results: Results, magnitude: F64) -> Bool {
   }
 }
 
+// The plates that have left an order, in its own sequence.
+pub spec fn taken_out(was: Order, order: Order) -> [PlateNumber] {
+  was.plates.keys().sorted().filter(plate => not order.plates.has(plate))
+}
+
 spec fn refusal_at_end(results: Results, end: Int) -> Refusal? {
   at = results.cursor else return :not_browsing
   if at == end { :no_more } else { none }

@@ -72,6 +72,14 @@ pub fn Session.answer(edit self, command: Command) -> Text uses nothing {
   claim identical(@catalog, old @catalog)
   claim reply.is_error(result) or command is :target(_) or (old @stage).leads_to(command, @stage)
 
+  // MAG names exactly the plates that it takes out of the order.
+  claim if command is :magnitude(_)
+      and not reply.is_error(result)
+      and old @stage is :searched(before)
+      and @stage is :searched(after) {
+    result == reply.magnitude_set(after, rules.taken_out(before.order, after.order))
+  }
+
   @run(command) catch refusal { reply.refused(refusal) }
 }
 
@@ -89,8 +97,8 @@ fn Session.run(edit self, command: Command) -> Text fails Refusal {
       reply.searched(@results())
     }
     :magnitude(magnitude) => {
-      @results().set_magnitude(magnitude)
-      reply.magnitude_set(@results())
+      removed = @results().set_magnitude(magnitude)
+      reply.magnitude_set(@results(), removed)
     }
     :show_filter => reply.filtered(@results())
     :filter(change) => {
