@@ -786,13 +786,27 @@ test "a mistyped MAG names each plate that it takes out of the order" with scena
   })
 }
 
+const too_faint = "ERR too_faint first DROP the added plates whose limit is below that magnitude:"
+
+test "a refused MAG names the added plates that are in the way, and no others" with scenarios {
+  with_sample(() => {
+    _ = send("a", "ADD B-1187\nADD B-0412\nADD R-0201\nQUOTA 20\nFILL\n")
+    exchange("MAG 15", ["{too_faint} B-0412 B-1187"])
+    exchange("MAG 13.8", ["{too_faint} B-0412"])
+    expect_magnitude("9.5")
+    expect send("a", "ORDER\n").ends_with("\nOK order has 11 of 20 plates\n")
+
+    _ = send("a", "DROP B-0412\nDROP B-1187\n")
+    set_magnitude("15", deepest_8, removed: ["B-1180"])
+    expect send("a", "ORDER\n").ends_with("\nOK order has 8 of 20 plates\n")
+  })
+}
+
 test "MAG is refused while it would lose a plate that was added" with scenarios {
   with_sample(() => {
     _ = send("a", "QUOTA 3\nADD R-0201\nFILL\nBROWSE B-1180\n")
     order = send("a", "ORDER\n")
-    exchange("MAG 15.001", [
-      "ERR too_faint a plate that you added has a limit below that magnitude, so DROP it first",
-    ])
+    exchange("MAG 15.001", ["{too_faint} R-0201"])
     expect send("a", "ORDER\n") == order
     expect_plates("NEXT", "B-1187", "plate 3 of 11")
 
