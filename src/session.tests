@@ -201,3 +201,33 @@ test "a plate leaves the order only if the caller asks, or else the reply names 
     }
   }
 }
+
+test "a refused MAG names just what has to be dropped, in the order's sequence" (
+  steps: List<Step>,
+  magnitude: WholeMagnitude,
+) {
+  var session = Session.new(small_catalog())
+  _ = session.retarget(false)
+  for command in steps.flat_map(step => step.commands()) { _ = session.answer(command) }
+
+  ordered = session.printed(:order)
+  retry = Command.magnitude(F64(magnitude))
+  answer = session.answer(retry)
+  if not answer.starts_with("ERR") { return }
+
+  named = answer.words().filter_map(word => word.to_int())
+  expect named == ordered.filter(n => named.has(n))
+
+  // It's enough to drop them all, and none can be spared.
+  expect session.accepts_after_dropping(named, retry)
+  for spared in named {
+    expect not session.accepts_after_dropping(named.filter(n => n != spared), retry)
+  }
+}
+
+fn Session.accepts_after_dropping(self, plates: [Int], command: Command) -> Bool {
+  var trial = copy self
+  for n in plates { _ = trial.answer(:drop("{n}")) }
+
+  trial.accepts(command)
+}
