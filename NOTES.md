@@ -25,7 +25,8 @@ None.
     magnitude would find.
 12. `MAG` never changes the star's position, drift or epoch, or my quota or my filter's conditions.
 13. Everyone who is let in is answered, whatever plates the others browse.
-14. `MAG` names exactly the plates that it takes out of my order.
+14. `MAG` names exactly the plates that it takes out of my order, or else exactly those that make it
+    refuse.
 
 ## Other rules
 The owner has made these decisions:

@@ -103,7 +103,10 @@ An order only has plates that were found, so a fainter magnitude can rule out so
 - One that `FILL` chose leaves the order, without being dropped. After the target, the reply has a
   line such as `removed R-0201` for each, in the order's own sequence, which is oldest first.
 - One that you added is never taken out for you. `MAG` gets `ERR too_faint` and changes nothing,
-  until you `DROP` each added plate whose `limit` is below the new magnitude.
+  until you `DROP` each added plate whose `limit` is below the new magnitude. The line ends with
+  their ids, in the order's own sequence:
+
+      ERR too_faint first DROP the added plates whose limit is below that magnitude: B-0412 B-1187
 
 ## The catalog
 
@@ -155,7 +158,8 @@ an answer:
   no plate in the order, and takes out just those that `FILL` chose and that are no longer found. Its
   reply is made from exactly those, in the order's sequence.
 - After a search, `MAG` is refused just when a plate that you added has a limit below the new
-  magnitude. Giving the magnitude that's already set changes nothing.
+  magnitude, and the refusal is made from exactly those plates, in the order's sequence. Giving the
+  magnitude that's already set changes nothing.
 - `ADD`, `DROP`, `QUOTA`, `BROWSE`, `NEXT` and `PREV` make their one change, and no other. `LIST`,
   `ORDER`, `HELP` and `FILTER` alone make none.
 - `FILL` keeps the plates that are in the order, and chooses only usable ones, which pass and aren't
@@ -183,8 +187,9 @@ Only tested:
 - That the years take turns for their third and later plates, and that the chosen years are as
   evenly spaced as they can be, against trying every choice.
 - Reading commands and the catalog's file, and that a line that isn't understood changes nothing.
-- The text of replies, including that a printed order or page has the right plates, and the count
-  and dates that `SEARCH` and `MAG` report.
+- The text of replies, including that a printed order or page has the right plates, that `MAG`
+  prints the ids of the plates that its reply is made from, and the count and dates that `SEARCH`
+  and `MAG` report.
 - The connection: that each line gets its reply, the timeouts, that a full server turns a newcomer
   away and keeps a slow typist, and that callers don't affect each other. The compiler does check
   that carrying out a command reaches no shared state. The interrupted `ERR busy` is tested without

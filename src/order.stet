@@ -75,13 +75,29 @@ pub fn Order.unfill(edit self) {
 // caller may take out a plate that they added, so it's refused if one of those would have to go.
 pub fn Order.keep_only(edit self, found: BitSet) -> List<PlateNumber> fails Refusal {
   claim fails == any plate in old @added { not found.has(plate) }
+  claim if fails {
+    fails :too_faint(named)
+      and named == (old @added).keys().sorted().filter(plate => not found.has(plate))
+  }
+
+  claim if succeeds {
+    result == (old @plates).keys().sorted().filter(plate => not @plates.has(plate))
+  }
+
   claim every plate: PlateNumber {
     @plates.has(plate) == ((old @plates).has(plate) and (fails or found.has(plate)))
   }
 
-  if @added.any(plate => not found.has(plate)) { fail Refusal.too_faint }
+  in_the_way = @added.keys().sorted().filter(plate => not found.has(plate))
+  if not in_the_way.is_empty() { fail Refusal.too_faint(in_the_way) }
+
   leaving = @oldest_first().filter(plate => not found.has(plate))
   @plates.retain(plate => found.has(plate))
+  proof filter_same(
+    (old @plates).keys().sorted(),
+    plate => not found.has(plate),
+    plate => not @plates.has(plate),
+  )
   leaving
 }
 

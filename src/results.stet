@@ -100,6 +100,18 @@ pub fn Results.set_magnitude(edit self, magnitude: Magnitude) -> List<PlateNumbe
   if magnitude == @target.magnitude { return [] }
 
   var corrected = search(@catalog, Target { ..@target, magnitude })
+
+  // An added plate covers the star, so only its limit can keep it from being found.
+  prove every number in @order.added {
+    corrected.found.has(number) == not (magnitude > @catalog.plates[number].limiting_magnitude)
+  }
+
+  proof filter_same(
+    @order.added.keys().sorted(),
+    number => rules.is_too_shallow(self, number, magnitude),
+    number => not corrected.found.has(number),
+  )
+
   var order = copy @order
   removed = order.keep_only(corrected.found)
   corrected.order = order

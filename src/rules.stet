@@ -14,7 +14,10 @@ import ./sky { Target }
 pub spec fn refusal(results: Results, command: Command) -> Refusal? {
   order = results.order
   match command {
-    :magnitude(magnitude) => if loses_added_plate(results, magnitude) { :too_faint } else { none }
+    :magnitude(magnitude) => {
+      plates = in_the_way(results, magnitude)
+      if plates.is_empty() { none } else { :too_faint(plates) }
+    }
     :list(page) => if page == 1 or 0 < 20 * (page - 1) < results.passing.size {
       none
     } else {
@@ -46,10 +49,13 @@ pub spec fn refusal(results: Results, command: Command) -> Refusal? {
   }
 }
 
-spec fn loses_added_plate(results: Results, magnitude: F64) -> Bool {
-  any plate in results.order.added {
-    results.catalog.plates.get(plate) is some(glass) and magnitude > glass.limiting_magnitude
-  }
+// The added plates that are too shallow for this magnitude, in the order's own sequence.
+spec fn in_the_way(results: Results, magnitude: F64) -> [PlateNumber] {
+  results.order.added.keys().sorted().filter(plate => is_too_shallow(results, plate, magnitude))
+}
+
+pub spec fn is_too_shallow(results: Results, plate: PlateNumber, magnitude: F64) -> Bool {
+  results.catalog.plates.get(plate) is some(glass) and magnitude > glass.limiting_magnitude
 }
 
 // The plates that have left an order, in its own sequence.

@@ -64,7 +64,7 @@ pub fn Session.answer(edit self, command: Command) -> Text uses nothing {
 
   // A command is refused just when the rules say so, and for their reason.
   claim match (old @stage).refusal(command) {
-    some(reason) => result == reply.refused(reason)
+    some(reason) => result == reply.refused(reason, @catalog)
     none => not reply.is_error(result)
   }
 
@@ -80,7 +80,7 @@ pub fn Session.answer(edit self, command: Command) -> Text uses nothing {
     result == reply.magnitude_set(after, rules.taken_out(before.order, after.order))
   }
 
-  @run(command) catch refusal { reply.refused(refusal) }
+  @run(command) catch refusal { reply.refused(refusal, @catalog) }
 }
 
 fn Session.run(edit self, command: Command) -> Text fails Refusal {
