@@ -453,6 +453,47 @@ test "between plates that are as good, the server prefers the oldest" with scena
   })
 }
 
+// A plate of 100 by 100 mm.
+fn square(id: Str, date: Str, ra: F64, dec: F64, more: Str = "") -> Text {
+  record(id, date, ra, dec, more).replace(`"width_mm":200`, `"width_mm":100`)
+}
+
+test "a star that is exactly on a bound is on its inclusive side" with scenarios {
+  records = [
+    square("a", "1900-01-01", 10.0, 20.0),
+    square("b", "1900-06-01", 10.0, 20.0).replace(":60,", ":600,"),
+    square("c", "1901-01-01", 10.0, 20.0, `,"cracks":[[{"x":50,"y":53}]]`),
+    square("d", "1902-01-01", 10.0, 20.0, `,"cracks":[[{"x":50,"y":52.999}]]`),
+    square("e", "1903-01-01", 10.0, 20.0).replace(":100,", ":6,"),
+  ]
+  with_server(records, () => {
+    _ = send("a", "TARGET 10 20 0 0 9\nSEARCH\nQUOTA 1\n")
+    exchange("LIST", [
+      "plate a 1900-01-01 x=50.00 y=50.00 limit=15 scale=60",
+      "plate b 1900-06-01 x=50.00 y=50.00 limit=15 scale=600",
+      "plate c 1901-01-01 x=50.00 y=50.00 limit=15 scale=60",
+      "plate d 1902-01-01 x=50.00 y=50.00 limit=15 scale=60 near_crack",
+      "plate e 1903-01-01 x=3.00 y=3.00 limit=15 scale=60",
+      "OK page 1 of 1",
+    ])
+    expect ask("FILL") == "a"
+    for (bound, count) in [("3", 4), ("50", 2), ("50.000001", 0)] {
+      expect_plates("FILTER clear {bound}", "", "passing {count} of 5")
+    }
+  })
+}
+
+test "turning a plate by 180 degrees doesn't break a tie" with scenarios {
+  records = [
+    square("a", "1900-01-01", 1.5, 41.69),
+    square("b", "1900-06-01", 1.5, 41.69, `,"rotation":180`),
+  ]
+  with_server(records, () => {
+    _ = send("a", "TARGET 1.7 41.99 0 0 9\nSEARCH\nQUOTA 1\n")
+    expect ask("FILL") == "a"
+  })
+}
+
 // With `only: []` there are no faults, and just the order of the server's tasks changes.
 test "callers at the same time each get their own results and order" with scenarios {
   records = List.filled_by(3, at => record("P{at}", "1900-01-01", ra: F64(at * 90)))
