@@ -1,5 +1,6 @@
 import random
 import time
+import ./filter { Filter }
 import ./helpers { date, is_near, plate_at, star }
 
 fn is_at(spot: Point?, x: F64, y: F64) -> Bool {
@@ -201,4 +202,72 @@ test "a spot agrees with spherical trigonometry" (seed: u64) {
   }
 
   expect 100 < hits < 300  // so that both answers were tried
+}
+
+// A plate of any scale and rotation, centered anywhere on the sky.
+fn drawn_plate(edit rng: random.Rng) -> Plate {
+  Plate {
+    ..plate_at(between(edit rng, 0.0, 360.0), between(edit rng, -90.0, 90.0)),
+    arcsec_per_mm: [0.01, 10.0, 60.0, 600.0, 100_000.0][rng.below(5)],
+    rotation: between(edit rng, -180.0, 180.0),
+  }
+}
+
+fn sighting_of(glass: Plate, target: Target) -> Sighting {
+  Sighting { plate: glass, spot: glass.locate(target) else panic("the star is on the glass") }
+}
+
+fn mm(millionths: Int) -> F64 { F64(millionths) / 1e6 }
+
+type Millionths = Int where 500_000 <= it <= 2_500_000_000
+type Nearest = side | end | chip | crack
+
+test "an exact distance is on the right side of every bound" (
+  seed: u64,
+  drawn: Millionths,
+  nearest: Nearest,
+) {
+  var rng = random.new(seed)
+  for gap in [drawn, 500_000 + rng.below(2_000_000_000), 2_999_999, 3_000_000] {
+    // The star is at the center, `gap` from the nearest thing and twice that from the others.
+    wide = Plate { ..drawn_plate(edit rng), width_mm: mm(4 * gap), height_mm: mm(4 * gap) }
+    glass = match nearest {
+      :side => Plate { ..wide, width_mm: mm(2 * gap) }
+      :end => Plate { ..wide, height_mm: mm(2 * gap) }
+      :chip => Plate { ..wide, cracks: [[vec2(mm(gap), mm(2 * gap))]] }
+      :crack => Plate { ..wide, cracks: [[vec2(0.0, mm(3 * gap)), vec2(mm(4 * gap), mm(3 * gap))]] }
+    }
+
+    target = star(glass.ra, glass.dec)
+    expect Filter { clear: mm(gap) }.passes(glass, target)
+    expect not Filter { clear: mm(gap) + 1e-7 }.passes(glass, target)
+    sighting = sighting_of(glass, target)
+    expect (sighting.is_near_edge() or sighting.is_near_crack()) == (gap < 3_000_000)
+  }
+}
+
+test "a square plate ranks the same after any quarter turn" (seed: u64) {
+  var rng = random.new(seed)
+  glass = Plate { ..drawn_plate(edit rng), width_mm: 100.0 }
+  offset = (between(edit rng, 0.0, 49.0) * glass.arcsec_per_mm / 3600.0).to_radians().atan()
+  center = Place { ra: glass.ra.to_radians(), dec: glass.dec.to_radians() }
+  place = travel(center, offset, between(edit rng, 0.0, 6.3))
+  target = star((place.ra.to_degrees() + 360.0) % 360.0, place.dec.to_degrees())
+  for turn in [90.0, 180.0, -90.0] {
+    turned = Plate { ..glass, rotation: glass.rotation + turn }
+    expect sighting_of(turned, target).rank() == sighting_of(glass, target).rank()
+  }
+}
+
+test "a distance goes to the nearest millionth before it's compared" {
+  (gap, rounded) = each((2.999_999_4, 2.999_999), (2.999_999_6, 3.0), (3.000_000_4, 3.0))
+  whole = plate_at(180.0, 0.0)
+  chipped = Plate { ..whole, cracks: [[vec2(50.0, 50.0)]] }
+  by_edge = Sighting { plate: whole, spot: vec2(gap, 50.0) }
+  by_chip = Sighting { plate: chipped, spot: vec2(50.0, 50.0 + gap) }
+  expect by_edge.is_near_edge() == (rounded < 3.0) and by_chip.is_near_crack() == (rounded < 3.0)
+  expect by_edge.rank() == Sighting { plate: whole, spot: vec2(rounded, 50.0) }.rank()
+  for sighting in [by_edge, by_chip] {
+    expect sighting.is_clear_by(rounded) and not sighting.is_clear_by(rounded + 1e-7)
+  }
 }
