@@ -27,6 +27,7 @@ None.
 13. Everyone who is let in is answered, whatever plates the others browse.
 14. `MAG` names exactly the plates that it takes out of my order, or else exactly those that make it
     refuse.
+15. A star exactly C mm clear passes `FILTER clear C`, for any C of up to six decimals.
 
 ## Other rules
 The owner has made these decisions:
@@ -61,7 +62,7 @@ The rest are details:
 - A drop outlasts every `MAG`, even one that doesn't find the plate.
 - A `MAG` with the magnitude that's already set succeeds, and changes nothing.
 - A filter's bounds are inclusive. A plate's depth is rounded to the nearest thousandth before it's
-  compared, and a half rounds up. The bound isn't rounded, and nor is a distance for `clear`.
+  compared, and a half rounds up. The bound isn't rounded.
 - A year in `FILTER dates` is exactly four digits.
 - When the filter or the magnitude changes, the caller stays on the browsed plate if it's still
   listed. Otherwise they are no longer browsing, even after the change is undone.
@@ -78,7 +79,8 @@ The rest are details:
 - `ADD` of a plate that `FILL` chose makes it an added plate, even in a full order.
 - `UNFILL` drops nothing, so a later `FILL` may choose the same plates again.
 - A `QUOTA` below the number of plates in the order is refused.
-- Browsing stops at each end of the list, and lists a plate's cracks from nearest to farthest.
+- Browsing stops at each end of the list, and lists a plate's cracks from nearest to farthest,
+  by their unrounded distances.
 - At a pole, the right ascension that's given says which way north and east are, for a drift and for
   a plate's rotation.
 - Commands and `FILTER`'s words may be in either case, but a plate's id has to match exactly.

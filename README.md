@@ -64,6 +64,12 @@ held so that the sky isn't mirrored: if north is up, east is to the left. `near_
 `near_crack` mark a star that is less than 3 mm from one. `limit` is the faintest magnitude that the
 plate shows, and `scale` is its arcseconds per millimeter.
 
+**Exact distances.** The star's distance from an edge or a crack is rounded to the nearest millionth
+of a millimeter before it's compared: for the marks, for `FILTER clear`, and for `FILL`'s choice
+within a year. The filter's bound isn't rounded, so a star exactly C mm clear passes
+`FILTER clear C` for any C of up to six decimals. Printed numbers and the search don't use this
+rounding, so a search may still miss a star that is exactly on the edge of the glass.
+
 ## Filters
 
 `FILTER` sets one condition, in place of any earlier one of its kind. A found plate passes when it
@@ -171,9 +177,8 @@ an answer:
 
 **The measurements that these rules use are only tested:** the star's spot, its distances from edges
 and cracks, a plate's depth, and its rank (unmarked first, then deeper, then farther from an edge).
-Rounding can put an exact distance on the wrong side of a bound. So a star that is exactly on an edge
-may be missed, one exactly C mm clear may fail `FILTER clear C`, one exactly 3 mm away may be marked,
-and `FILL` may take the later of two equally good plates. [REVIEWS.md](REVIEWS.md) has examples.
+So is the rounding of distances, on exact bounds and ties all over the sky. A distance that is
+halfway between two millionths may go to either.
 
 It's also proved that the catalog keeps every plate that was read, unless two have the same id, and
 that the allowances for calls, searches, filters and fills add up to no more than two thirds of the

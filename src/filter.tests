@@ -31,7 +31,7 @@ test "a plate passes on every bound, and fails just past any one" {
   expect exact.after(tighter).after(:off) == Filter {}
 }
 
-test "the star has to be clear of every crack, before rounding" {
+test "the star has to be clear of every crack, however its distance is printed" {
   far: List<plate.Point> = [vec2(0.0, 0.0)]
   near: List<plate.Point> = [vec2(102.996, 0.0), vec2(102.996, 100.0)]
   cracked = Plate { ..plate_at(0.0, 0.0), cracks: each([far, near], [near, far]) }

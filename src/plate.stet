@@ -94,31 +94,39 @@ pub fn Sighting.margins(self) -> Margins {
   }
 }
 
-fn Sighting.distance_to_edge(self) -> F64 {
+// A distance is rounded before it's compared, or the floats' error would decide an exact bound or a
+// tie. Dividing gives the very float that a caller's bound of six decimals is read as.
+fn to_millionths(distance_mm: F64) -> F64 { (distance_mm * 1e6).round() / 1e6 }
+
+fn Sighting.edge_clearance(self) -> F64 {
   Margins { left, right, bottom, top } = @margins()
-  min(min(left, right), min(bottom, top))
+  to_millionths(min(min(left, right), min(bottom, top)))
+}
+
+fn Sighting.crack_clearance(self, crack: Crack) -> F64 {
+  to_millionths(distance_to_crack(@spot, crack))
 }
 
 pub fn Sighting.is_clear_by(self, least_mm: F64) -> Bool {
-  @distance_to_edge() >= least_mm
-    and @plate.cracks.all(crack => distance_to_crack(@spot, crack) >= least_mm)
+  @edge_clearance() >= least_mm and @plate.cracks.all(crack => @crack_clearance(crack) >= least_mm)
 }
 
 // Any closer to an edge or a crack, and the star's image may be spoiled.
 const safe_distance_mm = 3.0
 
-pub fn Sighting.is_near_edge(self) -> Bool { @distance_to_edge() < safe_distance_mm }
+pub fn Sighting.is_near_edge(self) -> Bool { @edge_clearance() < safe_distance_mm }
 
 pub fn Sighting.is_near_crack(self) -> Bool {
-  @plate.cracks.any(crack => distance_to_crack(@spot, crack) < safe_distance_mm)
+  @plate.cracks.any(crack => @crack_clearance(crack) < safe_distance_mm)
 }
 
 // Lower is better for a scan: sound glass around the star comes first, then a deeper plate, and
 // then more room around the star.
 pub fn Sighting.rank(self) -> (Bool, F64, F64) {
-  (@is_near_edge() or @is_near_crack(), -@plate.limiting_magnitude, -@distance_to_edge())
+  (@is_near_edge() or @is_near_crack(), -@plate.limiting_magnitude, -@edge_clearance())
 }
 
+// This isn't rounded, since it's also printed.
 pub fn distance_to_crack(spot: Point, crack: Crack) -> F64 {
   var nearest = (spot - crack[0]).length()
   for end in 1..crack.size {
