@@ -1,4 +1,5 @@
 // These tests run the real main on a simulated network and clock.
+import json
 import tasks
 import vectors { vec2 }
 import server/scenarios { checkpoint, send_sigterm, wait, write_bytes }
@@ -553,6 +554,46 @@ test "the call in README.md goes as it's written" with scenarios {
 
     expect transcript == dialogue
   })
+}
+
+// Starts the server on a catalog that it has to refuse, and returns what it says.
+fn complaint_about(catalog_text: Str) -> Text {
+  var complaint = ""
+  scenarios.run(main, autostart: false, files: [("plates.json", catalog_text)], () => {
+    outcome = scenarios.run_command(arguments.join(" "))
+    expect outcome.exit_code == 2
+    complaint = outcome.stderr
+  })
+
+  complaint
+}
+
+test "the first bad record is named, on one line or many" with scenarios {
+  sample = sample_catalog.utf8_lossy().replace("\n", "")
+  misdated = sample.replace("1975-06-29", "1975-06-31")
+  (text, name, reason) = each(
+    (misdated, "record 12 (id R-2960): ", "date must be a date"),
+    (json.pretty(json.parse(misdated).json()), "record 12 (id R-2960): ", "date must be a date"),
+    (
+      misdated.replace(`"x": 120, "y": 8`, `"x": 400, "y": 0`),
+      "record 6 (id R-0208): ",
+      "off the glass",
+    ),
+    (sample.replace(`"id": "P-0067", `, ""), "record 4: ", "id is needed"),
+  )
+  complaint = complaint_about(text)
+  expect complaint.contains(name)
+  expect complaint.contains(reason)
+}
+
+test "a file that isn't a JSON list, or repeats an id, has no one record to blame" with scenarios {
+  good = record("A1", "1900-01-01")
+  (text, complaint) = each(
+    ("[{record("A2", "1900-02-30")},{good}", `"plates.json" must be JSON, but ends too soon`),
+    (good, `"plates.json":1: a value must be a list`),
+    ("[{good},{good}]", "--catalog: two plates have the id A1"),
+  )
+  expect complaint_about(text) == "error: {complaint}\n"
 }
 
 const barnards_star = "17:57:48.5 +04:41:36 -802 10362"

@@ -126,8 +126,26 @@ def check_a_busy_caller_holds_up_nobody(line, summary):
     assert answered > 10, f"only {answered} commands were answered during {line}"
 
 
+def check_a_bad_last_record_is_named(records):
+    """It has to manage in the least memory that README.md gives for a good catalog."""
+    bad = json.dumps({**plate(PLATES - 1), "date": "1975-06-31"})
+    with open("bad.json", "w") as file:
+        file.write("[" + ", ".join(records[:-1] + [bad]) + "]")
+    outcome = subprocess.run(
+        [os.environ["PROGRAM"], "--listen", f"127.0.0.1:{PORT}", "--catalog", "bad.json"],
+        capture_output=True,
+        text=True,
+        timeout=60,
+        env={**os.environ, "STET_MEMORY": "300M"},
+    )
+    assert outcome.returncode == 2, outcome
+    assert f"record {PLATES} (id P{PLATES - 1}): " in outcome.stderr, outcome
+
+
+records = [json.dumps(plate(n)) for n in range(PLATES)]
+check_a_bad_last_record_is_named(records)
 with open("plates.json", "w") as file:
-    file.write("[" + ",\n".join(json.dumps(plate(n)) for n in range(PLATES)) + "]")
+    file.write("[" + ",\n".join(records) + "]")
 
 arguments = ["--listen", f"127.0.0.1:{PORT}", "--catalog", "plates.json"]
 server = subprocess.Popen([os.environ["PROGRAM"], *arguments], stdout=subprocess.PIPE)
