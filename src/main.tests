@@ -557,10 +557,10 @@ test "the call in README.md goes as it's written" with scenarios {
 }
 
 // Starts the server on a catalog that it has to refuse, and returns what it says.
-fn complaint_about(catalog_text: Str) -> Text {
+fn complaint_about(catalog_text: Str, environment: Str = "") -> Text {
   var complaint = ""
   scenarios.run(main, autostart: false, files: [("plates.json", catalog_text)], () => {
-    outcome = scenarios.run_command(arguments.join(" "))
+    outcome = scenarios.run_command("{environment} {arguments.join(" ")}")
     expect outcome.exit_code == 2
     complaint = outcome.stderr
   })
@@ -584,6 +584,61 @@ test "the first bad record is named, on one line or many" with scenarios {
   complaint = complaint_about(text)
   expect complaint.contains(name)
   expect complaint.contains(reason)
+}
+
+// Each spoils a good record by replacing some of its text.
+table Fault  | good: Str       | bad: Str                | reason: Str      | keeps_id: Bool = true {
+  date       | "01-01"         | "02-30"                 | "date must be a date"
+  range      | `"dec":0`       | `"dec":91`              | "dec must be"
+  wrong_type | `"ra":180`      | `"ra":[{"id":"inner"}]` | "ra must be"
+  missing    | `"ra":180,`     | ""                      | "ra is needed"
+  twice      | `"ra":180`      | `"ra":180,"ra":180`     | "ra appears twice"
+  unknown    | `"ra":180`      | `"ra":180,"rotaton":1`  | "rotaton isn't allowed"
+  off_glass  | `"y":5`         | `"y":500`               | "off the glass"
+  no_point   | `{"x":5,"y":5}` | ""                      | "must have a point"
+  bad_id     | `"id":"`        | `"id":" `               | "with no spaces" | false
+  no_id      | `,"id":"ID"`    | ""                      | "id is needed"   | false
+}
+
+type Faults = List<Fault?> where it.size <= 12
+type Layout = one_line | line_each | indented | marked
+
+test "whatever is wrong and however it's laid out, the first bad record is named" (
+  faults: Faults,
+  layout: Layout,
+  ignores_unknown: Bool,
+) with scenarios {
+  // The last record is always bad. Each id comes last, and looks like the end of a record.
+  all_faults = faults + [Fault.date]
+  records = List.filled_by(all_faults.size, at => {
+    plain = record("ID", "1900-01-01", more: `,"cracks":[[{"x":5,"y":5}]],"id":"ID"`)
+      .replace(`{"id":"ID",`, "\{")
+    spoiled = if all_faults[at] is some(fault) {
+      plain.replace(fault.good, fault.bad)
+    } else {
+      plain
+    }
+
+    spoiled.replace("ID", "P{at}}],")
+  })
+
+  one_line = "[{records.join(",")}]"
+  text = match layout {
+    :one_line => one_line
+    :line_each => catalog_of(records)
+    :indented => json.pretty(one_line)
+    :marked => "\u{feff}\r\n {one_line}\r\n"
+  }
+
+  first = all_faults.find_where(
+    fault => fault is some(kind) and not (ignores_unknown and kind is :unknown)
+  ) else panic("the last record is bad")
+  fault = all_faults[first] else panic("it's bad")
+  complaint = complaint_about(text, if ignores_unknown { "STET_UNKNOWN_KEYS=warn" } else { "" })
+  last_line = complaint.lines().last() else panic("it says why")
+  id = if fault.keeps_id { " (id \"P{first}}],\")" } else { "" }
+  expect last_line.contains("record {first + 1}{id}: ")
+  expect last_line.contains(fault.reason)
 }
 
 test "a file that isn't a JSON list, or repeats an id, has no one record to blame" with scenarios {
