@@ -117,7 +117,14 @@ An order only has plates that were found, so a fainter magnitude can rule out so
 ## The catalog
 
 It's a JSON list of plates, like [sample/plates.json](sample/plates.json), and is read at the start.
-The server won't start on a bad record or a repeated id, and says which.
+The server won't start on a bad record or a repeated id, and exits with 2. It names the repeated id,
+or the first bad record, by its position from 1 and its id if that's valid, and then gives the line
+and the reason:
+
+    error: --catalog: record 12 (id R-2960): "plates.json":1: date must be a date, such as 2026-01-02
+
+Finding the record takes a second read, so a catalog that comes through a pipe gets only the line
+and the reason.
 
 | Field | Meaning |
 |-|-|
@@ -191,7 +198,8 @@ Only tested:
   the edges and the marks, on cases worked by hand.
 - That the years take turns for their third and later plates, and that the chosen years are as
   evenly spaced as they can be, against trying every choice.
-- Reading commands and the catalog's file, and that a line that isn't understood changes nothing.
+- Reading commands and the catalog's file, naming a bad record, and that a line that isn't
+  understood changes nothing.
 - The text of replies, including that a printed order or page has the right plates, that `MAG`
   prints the ids of the plates that its reply is made from, and the count and dates that `SEARCH`
   and `MAG` report.

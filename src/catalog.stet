@@ -1,6 +1,8 @@
 // The archive's plates. They never change while the server runs, so all callers share one copy.
+import io
+import json { Json }
 import settings
-import ./plate { Plate }
+import ./plate { Plate, PlateId }
 
 // A plate's position in the catalog. A later plate has a higher number.
 pub type PlateNumber = Size
@@ -47,7 +49,44 @@ pub fn Catalog.number_of(self, id: Str) -> PlateNumber? {
 // One bad record refuses the whole file. Skipping it would tell callers that its plate missed
 // their star.
 pub fn load(file: Path) -> Catalog {
-  Catalog.new(settings.json_file<List<Plate>>(file)) catch RepeatedId(repeated) {
+  plates = settings.json_file<List<Plate>>(file) catch problem {
+    record = first_bad_record(file) else fail problem
+    fail settings.invalid("--catalog", "{record}: {problem}")
+  }
+
+  Catalog.new(plates) catch RepeatedId(repeated) {
     fail settings.invalid("--catalog", "two plates have the id {repeated.id}")
+  }
+}
+
+data Labeled is Json { id: PlateId }
+
+// `settings.json_file` only says on which line it failed, so this reads the file again to name the
+// record. Returns none if no one record is at fault, or the file can't be read twice.
+fn first_bad_record(file: Path) -> LogLine? {
+  // Opening a pipe again could wait forever.
+  if (io.stat(file) catch _ { return none })?.kind != :file { return none }
+  text = io.read_text(file) catch _ { return none }
+
+  // It has to be just as strict as `settings.json_file`, to stop at the same record.
+  is_lenient = Env.get("STET_UNKNOWN_KEYS") == "warn"
+  _ = json.decode_strict<List<Plate>>(text, ignores_unknown_names: is_lenient) catch error {
+    // Its path begins with the record's index, as in [11].date.
+    index = try (try error.path.strip_prefix("[")).cut(']').0.to_int()
+    return name_of_record(text, index)
+  }
+
+  none
+}
+
+fn name_of_record(text: Str, index: Int) -> LogLine {
+  // The records are stepped over as text, since parsing them all would take too much memory.
+  var records = json.Parts.of(text.trim_prefix("\u{feff}"))
+  for _ in 0..index { _ = records.next_item() }
+
+  record = records.next_item() else panic("the error was in this record")
+  match json.try_decode<Labeled>(record) {
+    some(Labeled { id }) => "record {index + 1} (id {id})"
+    none => "record {index + 1}"
   }
 }
