@@ -90,6 +90,6 @@ The rest are details:
 - A full server tells a newcomer `ERR busy` and hangs up. It never ends a call that has sent a
   whole line to make room, but it may end one that hasn't, after 5 s or sooner in a flood.
 - A `SEARCH`, a `MAG`, a `FILL` or a change of filter that is interrupted changes nothing.
-- A message about the catalog puts an id in quotes if it's 64 characters long or has any but letters,
-  digits and `- _ . : /`, and writes `"` as `\x22` and `\` as `\x5c`.
+- A message about the catalog puts an id in quotes if it's 64 characters long or has any but
+  letters, digits and `- _ . : /`, and writes `"` as `\x22` and `\` as `\x5c`.
 - Anyone who can reach the port may search. The ranges of a target's numbers are in `HELP`.

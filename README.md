@@ -168,8 +168,8 @@ an answer:
 - After `MAG`, the found plates are exactly those that a new `TARGET` and `SEARCH` would find. You
   stay on the browsed plate just when it's still listed.
 - `MAG` keeps your quota, your filter's conditions, your drops and the plates that you added. It puts
-  no plate in the order, and takes out just those that `FILL` chose and that are no longer found. Its
-  reply is made from exactly those, in the order's sequence.
+  no plate in the order, and takes out just those that `FILL` chose and that are no longer found.
+  Its reply is made from exactly those, in the order's sequence.
 - After a search, `MAG` is refused just when a plate that you added has a limit below the new
   magnitude, and the refusal is made from exactly those plates, in the order's sequence. Giving the
   magnitude that's already set changes nothing.
@@ -184,8 +184,8 @@ an answer:
 
 **The measurements that these rules use are only tested:** the star's spot, its distances from edges
 and cracks, a plate's depth, and its rank (unmarked first, then deeper, then farther from an edge).
-So is the rounding of distances, on exact bounds and ties all over the sky. A distance that is
-halfway between two millionths may go to either.
+The rounding of distances is tested too, on exact bounds and ties all over the sky. A distance that
+is halfway between two millionths may go to either.
 
 It's also proved that the catalog keeps every plate that was read, unless two have the same id, and
 that the allowances for calls, searches, filters and fills add up to no more than two thirds of the
