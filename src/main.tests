@@ -2,13 +2,14 @@
 import json
 import tasks
 import vectors { vec2 }
-import server/scenarios { checkpoint, send_sigterm, wait, write_bytes }
+import server/scenarios
 import ./command { Command }
+import ./dialogues/caller { call, send }
+import ./dialogues/records { sample_catalog }
+import ./dialogues/server { arguments }
 import ./helpers { plate_at, star }
 import ./plate { Crack, Length, Plate }
 import ./session { Session }
-
-const arguments = ["--listen", "127.0.0.1:8090", "--catalog", "plates.json"]
 
 // A plate of 200 by 100 mm, at a minute of arc to the millimeter, that shows magnitude 15.
 fn record(id: Str, date: Str, ra: F64 = 180.0, dec: F64 = 0.0, more: Str = "") -> Text {
@@ -20,77 +21,6 @@ fn catalog_of(records: [Text]) -> Text { "[{records.join(",\n")}]" }
 
 fn with_server(records: [Text], scenario: fn()) {
   scenarios.run(main, settings: arguments, files: [("plates.json", catalog_of(records))], scenario)
-}
-
-// Sends text on the named connection, which stays open, and returns what arrives within a second.
-fn send(connection: Str, text: Str) -> Text {
-  write_bytes(connection, text, 1s).bytes().utf8_lossy()
-}
-
-// Opens a connection, and reads its greeting.
-fn call(connection: Str) {
-  expect send(connection, "").starts_with("OK Old Sky Plate Finder")
-}
-
-test "a caller is greeted, may make a typo, and quits" with scenarios {
-  with_server([record("A1", "1900-01-01")], () => {
-    expect send("a", "") == "OK Old Sky Plate Finder, 1 plate. Send HELP for the commands\n"
-    expect send("a", "halp\n") == "ERR unknown_command send HELP for the commands\n"
-    expect send("a", "help\r\n").contains("\nhelp QUIT: end the call\n")
-
-    last = write_bytes("a", "QUIT\nHELP\n", 1s)
-    expect last.bytes() == "OK goodbye\n"
-    expect last.is_closed()
-  })
-}
-
-test "HELP explains FILTER, each kind of condition, UNFILL and MAG" with scenarios {
-  with_server([], () => {
-    help = send("a", "HELP\n")
-    for topic in ["FILTER", "dates", "depth", "scale", "clear", "UNFILL:", "MAG", "mag"] {
-      expect help.contains("\nhelp {topic} ")
-    }
-  })
-}
-
-test "a line that is too long ends the call" with scenarios {
-  with_server([], () => {
-    call("a")
-    expect send("a", "{"HELP".pad_end(1024)}\n").ends_with("OK end of help\n")
-    last = write_bytes("a", "{"HELP".pad_end(1025)}\n", 1s)
-    expect last.bytes() == "ERR too_long a line may have 1024 bytes\n"
-    expect last.is_closed()
-  })
-}
-
-test "a caller may be silent for half an hour" with scenarios {
-  with_server([], () => {
-    call("a")
-    wait(29m, jumps: 5)
-    expect send("a", "HELP\n").ends_with("OK end of help\n")
-    wait(31m, jumps: 5)
-    expect send("a", "") == "ERR idle the call was silent for too long\n"
-  })
-}
-
-test "a line that stops halfway is given a minute" with scenarios {
-  with_server([], () => {
-    call("a")
-    expect send("a", "HEL") == ""
-    wait(60s)
-    expect send("a", "") == "ERR idle the call was silent for too long\n"
-  })
-}
-
-test "a shutdown doesn't wait for an idle caller" with scenarios {
-  with_server([], () => {
-    call("a")
-    since = checkpoint()
-    send_sigterm()
-    expect since.exit_codes() == [0]
-    expect checkpoint().at - since.at < 1000
-    expect send("a", "") == "ERR shutdown the server is stopping\n"
-  })
 }
 
 test "the server won't start on a bad catalog" with scenarios {
@@ -111,15 +41,6 @@ test "the server won't start on a bad catalog" with scenarios {
     expect outcome.exit_code == 2
     expect outcome.stdout == ""
     expect outcome.stderr.contains(complaint)
-  })
-}
-
-test "a second server on the same port fails, and the first carries on" with scenarios {
-  with_server([], () => {
-    outcome = scenarios.run_command(arguments.join(" "))
-    expect outcome.exit_code == 1
-    expect outcome.stdout == ""
-    call("a")
   })
 }
 
@@ -537,22 +458,6 @@ test "callers at the same time each have their own magnitude" with scenarios {
       expect order.contains(" mag={13 + at} ")
       expect ids_in(order) == List.filled_by(3 - at, later => "P{at + later}")
     }
-  })
-}
-
-const readme: Str = embed "../README.md"
-const sample_catalog: [u8] = embed "../sample/plates.json"
-
-test "the call in README.md goes as it's written" with scenarios {
-  dialogue = (readme.cut_text("```dialogue\n").1 else panic("there's no call")).cut_text("```").0
-  scenarios.run(main, settings: arguments, files: [("plates.json", sample_catalog)], () => {
-    var transcript = send("a", "")
-    for line in dialogue.lines() {
-      typed = line.strip_prefix("> ") else continue
-      transcript += "{line}\n{send("a", "{typed}\n")}"
-    }
-
-    expect transcript == dialogue
   })
 }
 

@@ -1,5 +1,6 @@
 import tasks
-import server/scenarios { wait, write_bytes }
+import server/scenarios { wait }
+import ./dialogues/caller { send }
 import ./helpers { plate_at, star }
 
 fn roomy() -> Capacity {
@@ -43,10 +44,6 @@ fn serve_one_caller() -> u8 {
     send_goodbye,
   )
   if has_listened { 0 } else { 1 }
-}
-
-fn send(connection: Str, text: Str) -> Text {
-  write_bytes(connection, text, 1s).bytes().utf8_lossy()
 }
 
 const server_is_full = "ERR busy the server is full, so call again later\n"

@@ -1,0 +1,14 @@
+// Runs the real main on a simulated network and clock, for the length of a scenario.
+import server/scenarios
+import ../main
+import ./records { Record, catalog_of }
+
+pub const arguments = ["--listen", "127.0.0.1:8090", "--catalog", "plates.json"]
+
+pub fn with_catalog_file(contents: [u8], scenario: fn()) {
+  scenarios.run(main.main, settings: arguments, files: [("plates.json", contents)], scenario)
+}
+
+pub fn with_server(plates: [Record], scenario: fn()) {
+  with_catalog_file(catalog_of(plates.map(plate => plate.json())), scenario)
+}
