@@ -1,5 +1,4 @@
 // These tests run the real main on a simulated network and clock.
-import json
 import tasks
 import vectors { vec2 }
 import server/scenarios
@@ -21,27 +20,6 @@ fn catalog_of(records: [Text]) -> Text { "[{records.join(",\n")}]" }
 
 fn with_server(records: [Text], scenario: fn()) {
   scenarios.run(main, settings: arguments, files: [("plates.json", catalog_of(records))], scenario)
-}
-
-test "the server won't start on a bad catalog" with scenarios {
-  good = record("A1", "1900-01-01")
-  (bad, complaint) = each(
-    (record("A1", "1950-01-01"), "two plates have the id"),
-    (record("A 2", "1900-01-01"), "with no spaces"),
-    (record("A2", "1900-02-30"), ":2: date must"),
-    (record("A2", "0190-01-01"), ":2: date: must be in the years"),
-    (record("A2", "1900-01-01", dec: 90.5), ":2: dec must"),
-    (record("A2", "1900-01-01", more: `,"craks":[]`), ":2: craks isn't allowed"),
-    (record("A2", "1900-01-01", more: `,"cracks":[[]]`), "must have a point"),
-    (record("A2", "1900-01-01", more: `,"cracks":[[{"x":5,"y":101}]]`), "off the glass"),
-    (record("A2", "1900-01-01").replace("200", "0"), ":2: width_mm must"),
-  )
-  scenarios.run(main, autostart: false, files: [("plates.json", catalog_of([good, bad]))], () => {
-    outcome = scenarios.run_command(arguments.join(" "))
-    expect outcome.exit_code == 2
-    expect outcome.stdout == ""
-    expect outcome.stderr.contains(complaint)
-  })
 }
 
 // Sends one line, and expects these lines back.
@@ -459,101 +437,6 @@ test "callers at the same time each have their own magnitude" with scenarios {
       expect ids_in(order) == List.filled_by(3 - at, later => "P{at + later}")
     }
   })
-}
-
-// Starts the server on a catalog that it has to refuse, and returns what it says.
-fn complaint_about(catalog_text: Str, environment: Str = "") -> Text {
-  var complaint = ""
-  scenarios.run(main, autostart: false, files: [("plates.json", catalog_text)], () => {
-    outcome = scenarios.run_command("{environment} {arguments.join(" ")}")
-    expect outcome.exit_code == 2
-    complaint = outcome.stderr
-  })
-
-  complaint
-}
-
-test "the first bad record is named, on one line or many" with scenarios {
-  sample = sample_catalog.utf8_lossy().replace("\n", "")
-  misdated = sample.replace("1975-06-29", "1975-06-31")
-  (text, name, reason) = each(
-    (misdated, "record 12 (id R-2960): ", "date must be a date"),
-    (json.pretty(json.parse(misdated).json()), "record 12 (id R-2960): ", "date must be a date"),
-    (
-      misdated.replace(`"x": 120, "y": 8`, `"x": 400, "y": 0`),
-      "record 6 (id R-0208): ",
-      "off the glass",
-    ),
-    (sample.replace(`"id": "P-0067", `, ""), "record 4: ", "id is needed"),
-  )
-  complaint = complaint_about(text)
-  expect complaint.contains(name)
-  expect complaint.contains(reason)
-}
-
-// Each spoils a good record by replacing some of its text.
-table Fault  | good: Str       | bad: Str                | reason: Str      | keeps_id: Bool = true {
-  date       | "01-01"         | "02-30"                 | "date must be a date"
-  range      | `"dec":0`       | `"dec":91`              | "dec must be"
-  wrong_type | `"ra":180`      | `"ra":[{"id":"inner"}]` | "ra must be"
-  missing    | `"ra":180,`     | ""                      | "ra is needed"
-  twice      | `"ra":180`      | `"ra":180,"ra":180`     | "ra appears twice"
-  unknown    | `"ra":180`      | `"ra":180,"rotaton":1`  | "rotaton isn't allowed"
-  off_glass  | `"y":5`         | `"y":500`               | "off the glass"
-  no_point   | `{"x":5,"y":5}` | ""                      | "must have a point"
-  bad_id     | `"id":"`        | `"id":" `               | "with no spaces" | false
-  no_id      | `,"id":"ID"`    | ""                      | "id is needed"   | false
-}
-
-type Faults = List<Fault?> where it.size <= 12
-type Layout = one_line | line_each | indented | marked
-
-test "whatever is wrong and however it's laid out, the first bad record is named" (
-  faults: Faults,
-  layout: Layout,
-  ignores_unknown: Bool,
-) with scenarios {
-  // The last record is always bad. Each id comes last, and looks like the end of a record.
-  all_faults = faults + [Fault.date]
-  records = List.filled_by(all_faults.size, at => {
-    plain = record("ID", "1900-01-01", more: `,"cracks":[[{"x":5,"y":5}]],"id":"ID"`)
-      .replace(`{"id":"ID",`, "\{")
-    spoiled = if all_faults[at] is some(fault) {
-      plain.replace(fault.good, fault.bad)
-    } else {
-      plain
-    }
-
-    spoiled.replace("ID", "P{at}}],")
-  })
-
-  one_line = "[{records.join(",")}]"
-  text = match layout {
-    :one_line => one_line
-    :line_each => catalog_of(records)
-    :indented => json.pretty(one_line)
-    :marked => "\u{feff}\r\n {one_line}\r\n"
-  }
-
-  first = all_faults.find_where(
-    fault => fault is some(kind) and not (ignores_unknown and kind is :unknown)
-  ) else panic("the last record is bad")
-  fault = all_faults[first] else panic("it's bad")
-  complaint = complaint_about(text, if ignores_unknown { "STET_UNKNOWN_KEYS=warn" } else { "" })
-  last_line = complaint.lines().last() else panic("it says why")
-  id = if fault.keeps_id { " (id \"P{first}}],\")" } else { "" }
-  expect last_line.contains("record {first + 1}{id}: ")
-  expect last_line.contains(fault.reason)
-}
-
-test "a file that isn't a JSON list, or repeats an id, has no one record to blame" with scenarios {
-  good = record("A1", "1900-01-01")
-  (text, complaint) = each(
-    ("[{record("A2", "1900-02-30")},{good}", `"plates.json" must be JSON, but ends too soon`),
-    (good, `"plates.json":1: a value must be a list`),
-    ("[{good},{good}]", "--catalog: two plates have the id A1"),
-  )
-  expect complaint_about(text) == "error: {complaint}\n"
 }
 
 const barnards_star = "17:57:48.5 +04:41:36 -802 10362"

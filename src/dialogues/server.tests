@@ -12,3 +12,16 @@ pub fn with_catalog_file(contents: [u8], scenario: fn()) {
 pub fn with_server(plates: [Record], scenario: fn()) {
   with_catalog_file(catalog_of(plates.map(plate => plate.json())), scenario)
 }
+
+// Starts the server on a catalog that it has to refuse, and returns what it says.
+pub fn complaint_about(contents: Str, environment: Str = "") -> Text {
+  var complaint = ""
+  scenarios.run(main.main, autostart: false, files: [("plates.json", contents)], () => {
+    outcome = scenarios.run_command("{environment} {arguments.join(" ")}")
+    expect outcome.exit_code == 2
+    expect outcome.stdout == ""
+    complaint = outcome.stderr
+  })
+
+  complaint
+}
