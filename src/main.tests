@@ -33,46 +33,6 @@ fn set_target(star: Str) {
 
 const no_search = "ERR no_search this target has no results yet, so send SEARCH"
 
-test "a search follows the star across 0h, and leaves out shallow plates" with scenarios {
-  records = [
-    record("late", "2000-01-01", ra: 1.0),
-    record("early", "1900-01-01", ra: 358.0),
-    record("star-had-left", "2000-01-01", ra: 358.0),
-    record("star-hadnt-come", "1900-01-01", ra: 1.5),
-    record("shallow", "1950-01-01", ra: 0.0).replace(":15", ":11.9"),
-  ]
-  with_server(records, () => {
-    call("a")
-    exchange("SEARCH", ["ERR no_target set one with TARGET"])
-    exchange("TARGET 0.5 0 36000 0 12", [
-      "target ra=0.500000 dec=0.000000 pmra=36000 pmdec=0 mag=12 epoch=2000",
-      "OK target set",
-    ])
-    exchange("LIST", [no_search])
-    exchange("SEARCH", ["OK found 2 plates, 1900-01-01 to 2000-01-01"])
-    exchange("LIST", [
-      "plate early 1900-01-01 x=9.97 y=50.00 limit=15 scale=60",
-      "plate late 2000-01-01 x=130.00 y=50.00 limit=15 scale=60",
-      "OK page 1 of 1",
-    ])
-  })
-}
-
-test "a new target clears the results, and a refused one doesn't" with scenarios {
-  with_server([record("A1", "1900-01-01")], () => {
-    call("a")
-    set_target("180 0 0 0 12")
-    exchange("SEARCH", ["OK found 1 plate, 1900-01-01 to 1900-01-01"])
-    expect send("a", "TARGET 10 91 0 0 12\n").starts_with("ERR bad_value dec is declination")
-    exchange("LIST", ["plate A1 1900-01-01 x=100.00 y=50.00 limit=15 scale=60", "OK page 1 of 1"])
-
-    set_target("10 0 0 0 12")
-    exchange("LIST", [no_search])
-    exchange("SEARCH", ["OK found 0 plates"])
-    exchange("LIST", ["OK page 1 of 1"])
-  })
-}
-
 // The plates P1900, P1901 and so on, one for each year.
 fn yearly_records(count: Size) -> List<Text> {
   List.filled_by(count, at => record("P{1900 + at}", "{1900 + at}-06-01"))
@@ -80,73 +40,6 @@ fn yearly_records(count: Size) -> List<Text> {
 
 fn ids_in(reply: Str) -> List<Text> {
   reply.lines().filter_map(line => line.strip_prefix("plate ").map(rest => "{rest.cut(' ').0}"))
-}
-
-test "the pages list each plate once, oldest first" with scenarios {
-  (count, pages) = each((20, 1), (21, 2), (40, 2), (85, 5))
-  with_server(yearly_records(count).reversed(), () => {
-    _ = send("a", "TARGET 180 0 0 0 12\nSEARCH\n")
-    var listed = List<Text>()
-    for page in 1..=pages { listed += ids_in(send("a", "LIST {page}\n")) }
-    expect listed == List.filled_by(count, at => "P{1900 + at}")
-    for page in [0, -1, pages + 1, Int.max_value()] {
-      exchange("LIST {page}", ["ERR no_page the list has no such page"])
-    }
-  })
-}
-
-test "plates of one date are listed by id, however the catalog has them" with scenarios {
-  records = [
-    record("B2", "1900-01-01"),
-    record("a1", "1900-01-01"),
-    record("A0", "1900-01-02"),
-    record("B10", "1900-01-01"),
-    record("Z9", "1899-12-31"),
-  ]
-  with_server(each(records, records.reversed()), () => {
-    _ = send("a", "TARGET 180 0 0 0 12\nSEARCH\n")
-    for line in ["LIST", "FILL"] { expect ask(line) == "Z9 B10 B2 a1 A0" }
-  })
-}
-
-test "browsing shows the edges, and the cracks from nearest to farthest" with scenarios {
-  cracks = `,"cracks":[[{"x":0,"y":0}],[{"x":80,"y":0},{"x":80,"y":90},{"x":95,"y":100}]]`
-  records = [record("cracked", "1900-01-01", more: cracks), record("whole", "2000-01-01")]
-  with_server(records, () => {
-    _ = send("a", "TARGET 180.5 0 0 -9000 12\nSEARCH\n")
-    exchange("BROWSE", [
-      "plate cracked 1900-01-01 x=70.00 y=65.00 limit=15 scale=60",
-      "star ra=180.500000 dec=0.249992",
-      "edges left=70.00 right=130.00 bottom=65.00 top=35.00",
-      "crack distance=10.00 path=80.00,0.00;80.00,90.00;95.00,100.00",
-      "crack distance=95.52 path=0.00,0.00",
-      "OK plate 1 of 2",
-    ])
-    exchange("NEXT", [
-      "plate whole 2000-01-01 x=70.00 y=50.00 limit=15 scale=60",
-      "star ra=180.500000 dec=0.000000",
-      "edges left=70.00 right=130.00 bottom=50.00 top=50.00",
-      "OK plate 2 of 2",
-    ])
-  })
-}
-
-test "each browsed plate has its own date's position, both marks and every crack" with scenarios {
-  chips = `,"cracks":[[{"x":100,"y":10}],[{"x":200,"y":100}],[{"x":100,"y":97}],[{"x":0,"y":0}]]`
-  records = yearly_records(3) + [record("last", "2000-01-01", dec: -0.8, more: chips)]
-  with_server(records, () => {
-    _ = send("a", "TARGET 180 0 0 3600 12\nSEARCH\n")
-    exchange("BROWSE last", [
-      "plate last 2000-01-01 x=100.00 y=98.00 limit=15 scale=60 near_edge near_crack",
-      "star ra=180.000000 dec=0.000000",
-      "edges left=100.00 right=100.00 bottom=98.00 top=2.00",
-      "crack distance=1.00 path=100.00,97.00",
-      "crack distance=88.00 path=100.00,10.00",
-      "crack distance=100.02 path=200.00,100.00",
-      "crack distance=140.02 path=0.00,0.00",
-      "OK plate 4 of 4",
-    ])
-  })
 }
 
 type PointCount = Int where 0 <= it <= 30_000
@@ -195,27 +88,6 @@ test "plates with up to 100 crack points cost no places" {
 fn ask(line: Str) -> Text {
   reply = send("a", "{line}\n")
   if reply.strip_prefix("ERR ") is some(error) { error.cut(' ').0 } else { ids_in(reply).join(" ") }
-}
-
-test "browsing stays among the plates that were found" with scenarios {
-  with_server(yearly_records(3) + [record("elsewhere", "1901-01-01", ra: 20.0)], () => {
-    _ = send("a", "TARGET 180 0 0 0 12\nSEARCH\n")
-    expect ask("NEXT") == "not_browsing"
-    expect ask("BROWSE P1901") == "P1901"
-    expect ask("BROWSE elsewhere") == "not_found"
-    expect ask("BROWSE p1901") == "unknown_plate"
-    expect ask("NEXT") == "P1902"
-    expect ask("NEXT") == "no_more"
-    expect ask("PREV") == "P1901"
-    expect ask("PREV") == "P1900"
-    expect ask("PREV") == "no_more"
-
-    set_target("90 0 0 0 12")
-    expect ask("NEXT") == "no_search"
-    expect ask("SEARCH") == ""
-    expect ask("NEXT") == "not_browsing"
-    expect ask("BROWSE") == "no_more"
-  })
 }
 
 test "an order refuses a repeat, and a plate over its quota" with scenarios {

@@ -47,3 +47,8 @@ pub fn Record.json(self) -> Text { object_of(@members()) }
 
 // It has one object on each line.
 pub fn catalog_of(objects: [Text]) -> Text { "[{objects.join(",\n")}]" }
+
+// The plates P1900, P1901 and so on, one for each year.
+pub fn yearly_plates(count: Size) -> List<Record> {
+  List.filled_by(count, at => Record { id: "P{1900 + at}", date: "{1900 + at}-06-01" })
+}

@@ -1,6 +1,7 @@
 // Runs the real main on a simulated network and clock, for the length of a scenario.
 import server/scenarios
 import ../main
+import ./caller { call }
 import ./records { Record, catalog_of }
 
 pub const arguments = ["--listen", "127.0.0.1:8090", "--catalog", "plates.json"]
@@ -11,6 +12,14 @@ pub fn with_catalog_file(contents: [u8], scenario: fn()) {
 
 pub fn with_server(plates: [Record], scenario: fn()) {
   with_catalog_file(catalog_of(plates.map(plate => plate.json())), scenario)
+}
+
+// The scenario begins once caller "a" has been greeted.
+pub fn with_call(plates: [Record], scenario: fn()) {
+  with_server(plates, () => {
+    call("a")
+    scenario()
+  })
 }
 
 // Starts the server on a catalog that it has to refuse, and returns what it says.

@@ -1,0 +1,77 @@
+// TARGET, SEARCH and LIST.
+import server/scenarios
+import ./caller { ask, gist, set_up }
+import ./records { Record, yearly_plates }
+import ./server { with_call }
+
+with scenarios
+
+const no_search = "ERR no_search this target has no results yet, so send SEARCH"
+
+test "a search follows the star across 0h, and leaves out shallow plates" {
+  plates = [
+    Record { id: "late", date: "2000-01-01", ra: 1.0 },
+    Record { id: "early", date: "1900-01-01", ra: 358.0 },
+    Record { id: "star-had-left", date: "2000-01-01", ra: 358.0 },
+    Record { id: "star-hadnt-come", date: "1900-01-01", ra: 1.5 },
+    Record { id: "shallow", date: "1950-01-01", ra: 0.0, limiting_magnitude: 11.9 },
+  ]
+  with_call(plates, () => {
+    expect ask("SEARCH") == ["ERR no_target set one with TARGET"]
+    expect ask("TARGET 0.5 0 36000 0 12")
+      == ["target ra=0.500000 dec=0.000000 pmra=36000 pmdec=0 mag=12 epoch=2000", "OK target set"]
+    expect ask("LIST") == [no_search]
+    expect ask("SEARCH") == ["OK found 2 plates, 1900-01-01 to 2000-01-01"]
+    expect ask("LIST") == [
+      "plate early 1900-01-01 x=9.97 y=50.00 limit=15 scale=60",
+      "plate late 2000-01-01 x=130.00 y=50.00 limit=15 scale=60",
+      "OK page 1 of 1",
+    ]
+  })
+}
+
+test "a new target clears the results, and a refused one doesn't" {
+  with_call([Record { id: "A1" }], () => {
+    expect gist("TARGET 180 0 0 0 12") == "OK target set"
+    expect ask("SEARCH") == ["OK found 1 plate, 1900-01-01 to 1900-01-01"]
+    expect ask("TARGET 10 91 0 0 12")[0].starts_with("ERR bad_value dec is declination")
+    expect ask("LIST")
+      == ["plate A1 1900-01-01 x=100.00 y=50.00 limit=15 scale=60", "OK page 1 of 1"]
+
+    expect gist("TARGET 10 0 0 0 12") == "OK target set"
+    expect ask("LIST") == [no_search]
+    expect ask("SEARCH") == ["OK found 0 plates"]
+    expect ask("LIST") == ["OK page 1 of 1"]
+  })
+}
+
+test "the pages list each plate once, oldest first" {
+  (count, pages) = each((20, 1), (21, 2), (40, 2), (85, 5))
+  plates = yearly_plates(count)
+  with_call(plates.reversed(), () => {
+    set_up(["TARGET 180 0 0 0 12", "SEARCH"])
+    for page in 1..=pages {
+      ids = plates[20 * (page - 1)..].first_items(20).map(plate => plate.id)
+      expect gist("LIST {page}") == "{ids.join(" ")}; OK page {page} of {pages}"
+    }
+
+    for page in [0, -1, pages + 1, Int.max_value()] {
+      expect ask("LIST {page}") == ["ERR no_page the list has no such page"]
+    }
+  })
+}
+
+test "plates of one date are listed by id, however the catalog has them" {
+  plates = [
+    Record { id: "B2", date: "1900-01-01" },
+    Record { id: "a1", date: "1900-01-01" },
+    Record { id: "A0", date: "1900-01-02" },
+    Record { id: "B10", date: "1900-01-01" },
+    Record { id: "Z9", date: "1899-12-31" },
+  ]
+  with_call(each(plates, plates.reversed()), () => {
+    set_up(["TARGET 180 0 0 0 12", "SEARCH"])
+    expect gist("LIST") == "Z9 B10 B2 a1 A0; OK page 1 of 1"
+    expect gist("FILL") == "Z9 B10 B2 a1 A0; OK order has 5 of 10 plates"
+  })
+}
