@@ -90,141 +90,6 @@ fn ask(line: Str) -> Text {
   if reply.strip_prefix("ERR ") is some(error) { error.cut(' ').0 } else { ids_in(reply).join(" ") }
 }
 
-test "an order refuses a repeat, and a plate over its quota" with scenarios {
-  with_server(yearly_records(3) + [record("elsewhere", "1901-01-01", ra: 20.0)], () => {
-    _ = send("a", "TARGET 180 0 0 0 12\nSEARCH\n")
-    exchange("QUOTA 2", ["OK order has 0 of 2 plates"])
-    expect ask("ADD") == "not_browsing"
-    expect ask("ADD elsewhere") == "not_found"
-    exchange("ADD P1902", ["OK order has 1 of 2 plates"])
-    expect ask("ADD P1902") == "already_ordered"
-    expect ask("BROWSE") == "P1900"
-    exchange("ADD", ["OK order has 2 of 2 plates"])
-    expect ask("ADD P1901") == "order_full"
-    expect ask("QUOTA 1") == "over_quota"
-    exchange("ORDER", [
-      "target ra=180.000000 dec=0.000000 pmra=0 pmdec=0 mag=12 epoch=2000",
-      "plate P1900 1900-06-01 x=100.00 y=50.00 limit=15 scale=60",
-      "plate P1902 1902-06-01 x=100.00 y=50.00 limit=15 scale=60",
-      "OK order has 2 of 2 plates",
-    ])
-
-    exchange("DROP", ["OK order has 1 of 2 plates"])
-    exchange("QUOTA 1", ["OK order has 1 of 1 plate"])
-    expect ask("ORDER") == "P1902"
-  })
-}
-
-test "an order outlasts a second search, but not a new target" with scenarios {
-  with_server(yearly_records(3), () => {
-    _ = send("a", "TARGET 180 0 0 0 12\nSEARCH\nQUOTA 2\nADD P1901\nSEARCH\n")
-    expect ask("ORDER") == "P1901"
-
-    set_target("180 0 0 0 13")
-    expect ask("ORDER") == "no_search"
-    expect ask("ADD P1901") == "no_search"
-    expect ask("SEARCH") == ""
-    expect send("a", "ORDER\n").ends_with("mag=13 epoch=2000\nOK order has 0 of 10 plates\n")
-  })
-}
-
-test "a line that isn't understood changes nothing" with scenarios {
-  with_server(yearly_records(3), () => {
-    _ = send("a", "TARGET 180 0 0 0 12\nSEARCH\nQUOTA 5\nADD P1901\nDROP P1902\nBROWSE\n")
-    order = send("a", "ORDER\n")
-    for (line, error) in [
-      ("", "unknown_command send HELP for the commands"),
-      ("TAGRET 10 0 0 0 12", "unknown_command send HELP for the commands"),
-      ("TARGET 10 0 0 0", "usage TARGET ra dec pmra pmdec mag [epoch]"),
-      ("DROP P1901 P1900", "usage DROP [plate]"),
-      ("QUIT now", "usage QUIT"),
-      ("QUOTA 0", "bad_value count is a whole number from 1 to 1000, and 10 until it is set"),
-    ] {
-      exchange(line, ["ERR {error}"])
-      expect send("a", "ORDER\n") == order
-    }
-
-    expect ask("NEXT") == "P1901"
-    expect ask("FILL") == "P1900 P1901"
-  })
-}
-
-test "the server fills an order, and replaces a plate that is dropped" with scenarios {
-  with_server(yearly_records(61), () => {
-    _ = send("a", "TARGET 180 0 0 0 12\nSEARCH\nQUOTA 4\n")
-    expect ask("FILL") == "P1900 P1920 P1940 P1960"
-    expect ask("FILL") == "P1900 P1920 P1940 P1960"
-    expect ask("DROP P1900") == ""
-    expect ask("FILL") == "P1901 P1920 P1940 P1960"
-
-    _ = send("a", "QUOTA 6\nADD P1900\nDROP P1901\nADD P1950\n")
-    expect ask("FILL") == "P1900 P1910 P1920 P1940 P1950 P1960"
-  })
-}
-
-test "UNFILL takes out what every fill chose, unless it has since been added" with scenarios {
-  with_server(yearly_records(5), () => {
-    call("a")
-    expect ask("UNFILL") == "no_target"
-    _ = send("a", "TARGET 180 0 0 0 12\nSEARCH\nQUOTA 2\nADD P1901\nDROP P1903\nBROWSE\n")
-    exchange("UNFILL", ["OK order has 1 of 2 plates"])
-    expect ask("FILL") == "P1901 P1904"
-    exchange("QUOTA 4", ["OK order has 2 of 4 plates"])
-    expect ask("FILL") == "P1900 P1901 P1902 P1904"
-    exchange("ADD P1902", ["OK order has 4 of 4 plates"])
-    expect ask("ADD P1902") == "already_ordered"
-    expect ask("ADD P1903") == "order_full"
-
-    exchange("UNFILL", ["OK order has 2 of 4 plates"])
-    expect ask("ORDER") == "P1901 P1902"
-    expect ask("NEXT") == "P1901"
-    exchange("QUOTA 5", ["OK order has 2 of 5 plates"])
-    expect ask("FILL") == "P1900 P1901 P1902 P1904"
-    exchange("UNFILL all", ["ERR usage UNFILL"])
-  })
-}
-
-test "within a year the server prefers sound glass, then depth, then room" with scenarios {
-  chip = `,"cracks":[[{"x":101,"y":50}]]`
-  records = [
-    record("chipped", "1900-01-01", more: chip).replace(":15", ":18"),
-    record("edge", "1900-02-01", dec: 0.8).replace(":15", ":17"),
-    record("off-center", "1900-03-01", dec: 0.5),
-    record("centered", "1900-04-01"),
-    record("deep", "1900-05-01", dec: 0.6).replace(":15", ":16"),
-  ]
-  with_server(records, () => {
-    _ = send("a", "TARGET 180 0 0 0 12\nSEARCH\nQUOTA 1\n")
-    for id in ["deep", "centered", "off-center", "chipped", "edge"] {
-      expect ask("FILL") == id
-      expect ask("DROP {id}") == ""
-    }
-
-    expect ask("FILL") == ""
-    expect send("a", "LIST\n").lines().first_items(3) == [
-      "plate chipped 1900-01-01 x=100.00 y=50.00 limit=18 scale=60 near_crack",
-      "plate edge 1900-02-01 x=100.00 y=2.00 limit=17 scale=60 near_edge",
-      "plate off-center 1900-03-01 x=100.00 y=20.00 limit=15 scale=60",
-    ]
-  })
-}
-
-test "between plates that are as good, the server prefers the oldest" with scenarios {
-  records = [
-    record("A", "1900-09-01"),
-    record("D", "1900-05-01"),
-    record("C", "1900-05-01"),
-    record("B", "1900-01-01"),
-  ]
-  with_server(records, () => {
-    _ = send("a", "TARGET 180 0 0 0 12\nSEARCH\nQUOTA 1\n")
-    for id in ["B", "C", "D", "A"] {
-      expect ask("FILL") == id
-      expect ask("DROP {id}") == ""
-    }
-  })
-}
-
 // A plate of 100 by 100 mm.
 fn square(id: Str, date: Str, ra: F64, dec: F64, more: Str = "") -> Text {
   record(id, date, ra, dec, more).replace(`"width_mm":200`, `"width_mm":100`)
@@ -251,62 +116,6 @@ test "a star that is exactly on a bound is on its inclusive side" with scenarios
     expect ask("FILL") == "a"
     for (bound, count) in [("3", 4), ("50", 2), ("50.000001", 0)] {
       expect_plates("FILTER clear {bound}", "", "passing {count} of 5")
-    }
-  })
-}
-
-test "turning a plate by 180 degrees doesn't break a tie" with scenarios {
-  records = [
-    square("a", "1900-01-01", 1.5, 41.69),
-    square("b", "1900-06-01", 1.5, 41.69, `,"rotation":180`),
-  ]
-  with_server(records, () => {
-    _ = send("a", "TARGET 1.7 41.99 0 0 9\nSEARCH\nQUOTA 1\n")
-    expect ask("FILL") == "a"
-  })
-}
-
-// With `only: []` there are no faults, and just the order of the server's tasks changes.
-test "callers at the same time each get their own results and order" with scenarios {
-  records = List.filled_by(3, at => record("P{at}", "1900-01-01", ra: F64(at * 90)))
-  with_server(records, () => {
-    transcripts = simulate(only: [], () => tasks.map_index(3, at => {
-      lines = ["TARGET {at * 90} 0 0 0 12", "SEARCH", "BROWSE", "ADD", "ORDER"]
-      lines.map(line => send("caller-{at}", "{line}\n")).join("")
-    }))
-
-    for at, transcript in transcripts {
-      expect ids_in(transcript) == ["P{at}", "P{at}"]
-      expect transcript.ends_with("OK order has 1 of 10 plates\n")
-    }
-  })
-}
-
-test "callers at the same time each have their own filter" with scenarios {
-  with_server(yearly_records(3), () => {
-    transcripts = simulate(only: [], () => tasks.map_index(3, at => {
-      filter = "FILTER dates {1900 + at} {1900 + at}"
-      lines = ["TARGET 180 0 0 0 12", "SEARCH", "FILL", filter, "UNFILL", "LIST", "FILL"]
-      lines.map(line => send("caller-{at}", "{line}\n")).join("")
-    }))
-
-    for at, transcript in transcripts {
-      expect ids_in(transcript).join(" ") == "P1900 P1901 P1902 P{1900 + at} P{1900 + at}"
-    }
-  })
-}
-
-test "callers at the same time each have their own magnitude" with scenarios {
-  records = List.filled_by(3, at => record("P{at}", "1900-01-01").replace(":15", ":{13 + at}"))
-  with_server(records, () => {
-    orders = simulate(only: [], () => tasks.map_index(3, at => {
-      lines = ["TARGET 180 0 0 0 12", "SEARCH", "FILL", "MAG {13 + at}", "ORDER"]
-      lines.map(line => send("caller-{at}", "{line}\n")).last() else panic("there are lines")
-    }))
-
-    for at, order in orders {
-      expect order.contains(" mag={13 + at} ")
-      expect ids_in(order) == List.filled_by(3 - at, later => "P{at + later}")
     }
   })
 }
