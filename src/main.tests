@@ -33,11 +33,6 @@ fn set_target(star: Str) {
 
 const no_search = "ERR no_search this target has no results yet, so send SEARCH"
 
-// The plates P1900, P1901 and so on, one for each year.
-fn yearly_records(count: Size) -> List<Text> {
-  List.filled_by(count, at => record("P{1900 + at}", "{1900 + at}-06-01"))
-}
-
 fn ids_in(reply: Str) -> List<Text> {
   reply.lines().filter_map(line => line.strip_prefix("plate ").map(rest => "{rest.cut(' ').0}"))
 }
@@ -90,36 +85,6 @@ fn ask(line: Str) -> Text {
   if reply.strip_prefix("ERR ") is some(error) { error.cut(' ').0 } else { ids_in(reply).join(" ") }
 }
 
-// A plate of 100 by 100 mm.
-fn square(id: Str, date: Str, ra: F64, dec: F64, more: Str = "") -> Text {
-  record(id, date, ra, dec, more).replace(`"width_mm":200`, `"width_mm":100`)
-}
-
-test "a star that is exactly on a bound is on its inclusive side" with scenarios {
-  records = [
-    square("a", "1900-01-01", 10.0, 20.0),
-    square("b", "1900-06-01", 10.0, 20.0).replace(":60,", ":600,"),
-    square("c", "1901-01-01", 10.0, 20.0, `,"cracks":[[{"x":50,"y":53}]]`),
-    square("d", "1902-01-01", 10.0, 20.0, `,"cracks":[[{"x":50,"y":52.999}]]`),
-    square("e", "1903-01-01", 10.0, 20.0).replace(":100,", ":6,"),
-  ]
-  with_server(records, () => {
-    _ = send("a", "TARGET 10 20 0 0 9\nSEARCH\nQUOTA 1\n")
-    exchange("LIST", [
-      "plate a 1900-01-01 x=50.00 y=50.00 limit=15 scale=60",
-      "plate b 1900-06-01 x=50.00 y=50.00 limit=15 scale=600",
-      "plate c 1901-01-01 x=50.00 y=50.00 limit=15 scale=60",
-      "plate d 1902-01-01 x=50.00 y=50.00 limit=15 scale=60 near_crack",
-      "plate e 1903-01-01 x=3.00 y=3.00 limit=15 scale=60",
-      "OK page 1 of 1",
-    ])
-    expect ask("FILL") == "a"
-    for (bound, count) in [("3", 4), ("50", 2), ("50.000001", 0)] {
-      expect_plates("FILTER clear {bound}", "", "passing {count} of 5")
-    }
-  })
-}
-
 const barnards_star = "17:57:48.5 +04:41:36 -802 10362"
 
 // Begins a call that has found Barnard's Star on the sample's plates.
@@ -143,135 +108,6 @@ fn expect_plates(line: Str, ids: Str, summary: Str) {
 }
 
 fn expect_passing(line: Str, count: Int) { expect_plates(line, "", "passing {count} of 11") }
-
-test "conditions add up, and each can be replaced or removed" with scenarios {
-  with_sample(() => {
-    exchange("FILTER", ["filter none", "OK passing 11 of 11"])
-    expect_passing("FILTER dates 1904-07-02 1938", 6)
-    expect_passing("FILTER scale 60", 5)
-    expect_passing("FILTER clear 3", 4)
-    exchange("FILTER depth 6", [
-      "filter dates=1904-07-02..1938-12-31 depth=6 scale=60 clear=3",
-      "OK passing 2 of 11",
-    ])
-    exchange("LIST", [
-      "plate R-0208 1916-07-09 x=63.24 y=52.10 limit=15.5 scale=10",
-      "plate A-2291 1927-07-21 x=90.95 y=247.47 limit=17 scale=60",
-      "OK page 1 of 1",
-    ])
-    expect_passing("filter DEPTH Off", 4)
-    expect_passing("FILTER scale 200", 5)
-    expect ask("LIST") == "B-1187 R-0201 R-0208 R-0310 A-2291"
-    exchange("FILTER off", ["filter none", "OK passing 11 of 11"])
-  })
-}
-
-test "browsing keeps its plate while that passes, and sees no plate that doesn't" with scenarios {
-  with_sample(() => {
-    expect_plates("BROWSE R-0208", "R-0208", "plate 5 of 11")
-    expect_passing("FILTER scale 10", 4)
-    expect_plates("NEXT", "R-0310", "plate 3 of 4")
-    expect ask("NEXT") == "R-1422"
-    expect ask("NEXT") == "no_more"
-    expect ask("BROWSE A-2291") == "filtered"
-    expect ask("BROWSE P-0067") == "not_found"
-
-    expect_passing("FILTER clear 20", 2)
-    for line in ["PREV", "DROP"] { expect ask(line) == "not_browsing" }
-    expect_passing("FILTER off", 11)
-    for line in ["PREV", "DROP"] { expect ask(line) == "not_browsing" }
-  })
-}
-
-test "a plate that is exactly deep enough passes" with scenarios {
-  with_sample(() => {
-    set_target("{barnards_star} 12.4")
-    search_sample()
-    expect_passing("FILTER depth 1.1", 11)
-    expect ask("BROWSE B-0412") == "B-0412"
-    expect_passing("FILTER depth 1.101", 10)
-  })
-}
-
-test "a filter that passes nothing outlasts a second search, but not a new target" with scenarios {
-  with_sample(() => {
-    expect_passing("FILTER dates 1800 1850", 0)
-    exchange("LIST", ["OK page 1 of 1"])
-    expect ask("BROWSE") == "no_more"
-    expect ask("BROWSE B-0412") == "filtered"
-    expect_plates("FILL", "", "order has 0 of 10 plates")
-    search_sample()
-    expect_passing("FILTER", 0)
-
-    set_target("{barnards_star} 9.5")
-    for line in ["FILTER", "FILTER off", "UNFILL"] { exchange(line, [no_search]) }
-    search_sample()
-    exchange("FILTER", ["filter none", "OK passing 11 of 11"])
-  })
-}
-
-test "a filter that isn't understood changes nothing" with scenarios {
-  with_sample(() => {
-    expect_passing("FILTER scale 60", 6)
-    for words in ["color 3", "depth", "dates 1930"] { expect ask("FILTER {words}") == "usage" }
-    for words in [
-      "dates 1939 1930",
-      "dates 1900-02-29 1910",
-      "dates 1799 1900",
-      "depth -1",
-      "scale 0",
-      "clear nan",
-    ] {
-      expect ask("FILTER {words}") == "bad_value"
-    }
-
-    exchange("FILTER", ["filter scale=60", "OK passing 6 of 11"])
-  })
-}
-
-test "the pages hold only the plates that pass" with scenarios {
-  with_server(yearly_records(85), () => {
-    _ = send("a", "TARGET 180 0 0 0 12\nSEARCH\nFILTER dates 1930 1950\n")
-    expect_plates("LIST", List.filled_by(20, at => "P{1930 + at}").join(" "), "page 1 of 2")
-    expect_plates("LIST 2", "P1950", "page 2 of 2")
-    expect ask("LIST 3") == "no_page"
-  })
-}
-
-test "an order is filled from what passes, and outlasts a change of filter" with scenarios {
-  with_sample(() => {
-    _ = send("a", "FILTER dates 1900 1919\nADD S-2208\nQUOTA 4\n")
-    expect_plates("FILL", "B-1187 R-0208 R-0310 S-2208", "order has 4 of 4 plates")
-    expect_passing("FILTER scale 10", 3)
-    expect ask("ORDER") == "B-1187 R-0208 R-0310 S-2208"
-
-    exchange("ADD B-1187", ["OK order has 4 of 4 plates"])
-    expect ask("ADD B-1187") == "already_ordered"
-    exchange("DROP R-0208", ["OK order has 3 of 4 plates"])
-    for _ in 0..2 { exchange("UNFILL", ["OK order has 2 of 4 plates"]) }
-    expect ask("FILL") == "B-1187 R-0201 R-0310 S-2208"
-  })
-}
-
-test "a plate in the order takes its year's turn, though it doesn't pass" with scenarios {
-  with_sample(() => {
-    _ = send("a", "ADD B-1180\nFILTER clear 3\nFILTER dates 1904 1916\nQUOTA 2\n")
-    expect ask("FILL") == "B-1180 R-0208"
-    exchange("QUOTA 10", ["OK order has 2 of 10 plates"])
-    expect_plates("FILL", "B-1180 B-1187 R-0201 R-0208", "order has 4 of 10 plates")
-    exchange("UNFILL", ["OK order has 1 of 10 plates"])
-    expect ask("ORDER") == "B-1180"
-  })
-}
-
-test "plates in the order count toward the spacing, though they don't pass" with scenarios {
-  with_server(yearly_records(61), () => {
-    _ = send("a", "TARGET 180 0 0 0 12\nSEARCH\nQUOTA 2\n")
-    _ = send("a", each("FILL\n", "ADD P1900\nADD P1960\n"))
-    _ = send("a", "FILTER dates 1910 1950\nQUOTA 4\n")
-    expect ask("FILL") == "P1900 P1920 P1940 P1960"
-  })
-}
 
 fn barnards_line(magnitude: Str) -> Text {
   "target ra=269.452083 dec=4.693333 pmra=-802 pmdec=10362 mag={magnitude} epoch=2000"

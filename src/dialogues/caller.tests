@@ -1,6 +1,8 @@
 // The caller's side of a dialogue. A caller is a named connection, which stays open between steps.
 import server/scenarios { write_bytes }
 
+pub const no_search = "ERR no_search this target has no results yet, so send SEARCH"
+
 // Sends exactly these bytes, and returns whatever arrives within a second.
 pub fn send(caller: Str, bytes: [u8]) -> Text {
   write_bytes(caller, bytes, 1s).bytes().utf8_lossy()

@@ -1,12 +1,10 @@
 // TARGET, SEARCH and LIST.
 import server/scenarios
-import ./caller { ask, gist, set_up }
+import ./caller { ask, gist, no_search, set_up }
 import ./records { Record, yearly_plates }
 import ./server { with_call }
 
 with scenarios
-
-const no_search = "ERR no_search this target has no results yet, so send SEARCH"
 
 test "a search follows the star across 0h, and leaves out shallow plates" {
   plates = [

@@ -1,8 +1,8 @@
 // Runs the real main on a simulated network and clock, for the length of a scenario.
 import server/scenarios
 import ../main
-import ./caller { call }
-import ./records { Record, catalog_of }
+import ./caller { ask, call, gist }
+import ./records { Record, catalog_of, sample_catalog }
 
 pub const arguments = ["--listen", "127.0.0.1:8090", "--catalog", "plates.json"]
 
@@ -21,6 +21,22 @@ pub fn with_call(plates: [Record], scenario: fn()) {
     scenario()
   })
 }
+
+// The first four of TARGET's numbers.
+pub const barnards_star = "17:57:48.5 +04:41:36 -802 10362"
+
+// The scenario begins once caller "a" has found Barnard's Star on these of the sample's plates:
+// B-0412 B-1180 B-1187 R-0201 R-0208 R-0310 A-2291 A-3054 R-1422 S-0533 S-2208
+pub fn with_barnards_star(scenario: fn()) {
+  with_catalog_file(sample_catalog, () => {
+    call("a")
+    expect gist("TARGET {barnards_star} 9.5") == "OK target set"
+    expect ask("SEARCH") == [found_11]
+    scenario()
+  })
+}
+
+pub const found_11 = "OK found 11 plates, 1894-08-24 to 1987-07-19"
 
 // Starts the server on a catalog that it has to refuse, and returns what it says.
 pub fn complaint_about(contents: Str, environment: Str = "") -> Text {
