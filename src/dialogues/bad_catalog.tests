@@ -33,6 +33,18 @@ test "a file that isn't a JSON list, or repeats an id, has no one record to blam
   expect complaint_about(text) == "error: {complaint}\n"
 }
 
+test "a repeated id's quote and backslash are escaped" {
+  odd = Record { id: `a"b\c` }.json()
+  expect complaint_about(catalog_of([odd, odd]))
+    == `error: --catalog: two plates have the id "a\x22b\x5cc"` + "\n"
+}
+
+test "a bad record is reported before a repeated id" {
+  plates = [Record { id: "a" }, Record { id: "a" }, Record { id: "b", date: "1900-02-30" }]
+  expect complaint_about(catalog_of(plates.map(plate => plate.json())))
+    .contains("record 3 (id b): ")
+}
+
 test "the first bad record is named, on one line or many" {
   sample = sample_catalog.utf8_lossy().replace("\n", "")
   misdated = sample.replace(`"date": "1975-06-29"`, `"date": "1975-06-31"`)

@@ -57,6 +57,23 @@ test "each browsed plate has its own date's position, both marks and every crack
   })
 }
 
+test "cracks are listed by their unrounded distances" {
+  chipped = Record {
+    id: "A1",
+    ra: 10.0,
+    dec: 20.0,
+    width_mm: 100.0,
+    height_mm: 100.0,
+    cracks: [[(50.0, 60.000_000_4)], [(39.999_999_9, 50.0)]],
+  }
+
+  with_call([chipped], () => {
+    set_up(["TARGET 10 20 0 0 9", "SEARCH"])
+    expect ask("BROWSE").filter(line => line.starts_with("crack "))
+      == ["crack distance=10.00 path=40.00,50.00", "crack distance=10.00 path=50.00,60.00"]
+  })
+}
+
 test "browsing stays among the plates that were found" {
   with_call(yearly_plates(3) + [Record { id: "elsewhere", date: "1901-01-01", ra: 20.0 }], () => {
     set_up(["TARGET 180 0 0 0 12", "SEARCH"])

@@ -1,8 +1,8 @@
 // How a call begins and ends. What a full server does is in ../talk.tests.
 import server/scenarios { checkpoint, send_sigterm, wait, write_bytes }
-import ./caller { call, send }
+import ./caller { call, send, set_up }
 import ./records { Record }
-import ./server { arguments, with_server }
+import ./server { arguments, with_sample, with_server }
 
 with scenarios
 
@@ -53,6 +53,15 @@ test "a line that stops halfway is given a minute" {
   with_server([], () => {
     call("a")
     expect send("a", "HEL") == ""
+    wait(60s)
+    expect send("a", "") == idle
+  })
+}
+
+test "a telnet keepalive begins a line, so it too is given a minute" {
+  with_sample(() => {
+    set_up(["TARGET 10 20 0 0 9"])
+    expect send("a", [0xff, 0xf1]) == ""
     wait(60s)
     expect send("a", "") == idle
   })

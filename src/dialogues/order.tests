@@ -2,7 +2,7 @@
 import server/scenarios
 import ./caller { ask, gist, set_up }
 import ./records { Record, yearly_plates }
-import ./server { with_call }
+import ./server { with_barnards_star, with_call }
 
 with scenarios
 
@@ -28,6 +28,30 @@ test "an order refuses a repeat, and a plate over its quota" {
     expect ask("DROP") == ["OK order has 1 of 2 plates"]
     expect ask("QUOTA 1") == ["OK order has 1 of 1 plate"]
     expect gist("ORDER") == "P1902; OK order has 1 of 1 plate"
+  })
+}
+
+test "a refused ADD doesn't undo a drop, and each refusal has its own words" {
+  with_barnards_star(() => {
+    set_up(["QUOTA 1", "DROP B-0412", "ADD S-2208"])
+    expect ask("ADD B-0412")
+      == ["ERR order_full the order has reached its quota, so DROP a plate or raise the QUOTA"]
+    set_up(["QUOTA 2"])
+    expect gist("FILL") == "B-1187 S-2208; OK order has 2 of 2 plates"
+    for (line, error) in [
+      ("QUOTA 1", "over_quota the order has more plates than that, so DROP some first"),
+      ("ADD S-2208", "already_ordered that plate is in the order"),
+      ("ADD Z-1", "unknown_plate the catalog has no plate with that id"),
+      ("ADD B-0655", "not_found that plate missed the target, or wasn't sensitive enough"),
+      ("NEXT", "not_browsing no plate is being shown, so send BROWSE"),
+    ] {
+      expect ask(line) == ["ERR {error}"]
+    }
+
+    set_up(["FILTER scale 10", "BROWSE"])
+    expect ask("PREV") == ["ERR no_more there are no more plates that way"]
+    expect ask("BROWSE S-2208")
+      == ["ERR filtered that plate was found, but doesn't pass the filter"]
   })
 }
 

@@ -1,4 +1,5 @@
 // The catalogs that the dialogues run on.
+import json
 
 pub const sample_catalog: [u8] = embed "../../sample/plates.json"
 
@@ -19,7 +20,7 @@ pub data Record {
 // The members of its JSON object, such as `"ra":180`, beginning with the id.
 pub fn Record.members(self) -> List<Text> {
   var members: List<Text> = [
-    "\"id\":\"{@id}\"",
+    "\"id\":{json.encode(@id)}",
     "\"date\":\"{@date}\"",
     "\"ra\":{@ra}",
     "\"dec\":{@dec}",

@@ -2,7 +2,7 @@
 import server/scenarios
 import ./caller { ask, gist, no_search, set_up }
 import ./records { Record, yearly_plates }
-import ./server { with_call }
+import ./server { with_call, with_sample }
 
 with scenarios
 
@@ -23,6 +23,29 @@ test "a search follows the star across 0h, and leaves out shallow plates" {
     expect ask("LIST") == [
       "plate early 1900-01-01 x=9.97 y=50.00 limit=15 scale=60",
       "plate late 2000-01-01 x=130.00 y=50.00 limit=15 scale=60",
+      "OK page 1 of 1",
+    ]
+  })
+}
+
+test "Polaris is found on the sample's plates of the pole" {
+  with_sample(() => {
+    set_up(["TARGET 02:31:49.09 +89:15:50.8 44.48 -11.85 2", "SEARCH"])
+    expect ask("LIST") == [
+      "plate B-0655 1898-11-03 x=92.42 y=115.32 limit=13 scale=179",
+      "plate A-2710 1932-02-14 x=180.23 y=350.15 limit=17 scale=60",
+      "OK page 1 of 1",
+    ]
+    expect ask("BROWSE A-2710")[1] == "star ra=37.889220 dec=89.264334"
+  })
+}
+
+test "a fast southern star is found on a plate that is centered across 0h from it" {
+  with_sample(() => {
+    set_up(["TARGET 00:05:24.4 -37:21:26.5 5634 -2338 8.6", "SEARCH"])
+    expect ask("LIST") == [
+      "plate B-0901 1901-10-17 x=66.96 y=120.70 limit=13 scale=179",
+      "plate A-2488 1929-09-30 x=191.68 y=227.28 limit=17 scale=60",
       "OK page 1 of 1",
     ]
   })

@@ -22,14 +22,21 @@ pub fn with_call(plates: [Record], scenario: fn()) {
   })
 }
 
+// The same, with the sample's plates.
+pub fn with_sample(scenario: fn()) {
+  with_catalog_file(sample_catalog, () => {
+    call("a")
+    scenario()
+  })
+}
+
 // The first four of TARGET's numbers.
 pub const barnards_star = "17:57:48.5 +04:41:36 -802 10362"
 
 // The scenario begins once caller "a" has found Barnard's Star on these of the sample's plates:
 // B-0412 B-1180 B-1187 R-0201 R-0208 R-0310 A-2291 A-3054 R-1422 S-0533 S-2208
 pub fn with_barnards_star(scenario: fn()) {
-  with_catalog_file(sample_catalog, () => {
-    call("a")
+  with_sample(() => {
     expect gist("TARGET {barnards_star} 9.5") == "OK target set"
     expect ask("SEARCH") == [found_11]
     scenario()
