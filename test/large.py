@@ -4,41 +4,26 @@
 Every plate covers the pole, over every year that a catalog may have, which is the most work that a
 search, a MAG, a filter and a fill can be given.
 """
-import json
-import os
 import select
-import socket
-import subprocess
 import time
+
+from harness import Caller, complaint_about, listening, save_catalog, stop_cleanly
 
 PLATES = 500_000
 EVERY_PLATE = f"OK found {PLATES} plates, 1800-01-01 to 2200-12-28"
-PORT = int(os.environ["PORT"])
 
 
-class Caller:
+class TimedCaller(Caller):
+    """Prints how long each command took."""
+
     def __init__(self):
-        self.socket = socket.create_connection(("127.0.0.1", PORT), timeout=60)
-        self.replies = self.socket.makefile()
-        assert f"{PLATES} plates" in self.read()[-1]
-
-    def send(self, text):
-        self.socket.sendall(text.encode() + b"\n")
-
-    def read(self):
-        lines = []
-        while not lines or not lines[-1].startswith(("OK", "ERR")):
-            line = self.replies.readline()
-            assert line, "the server hung up"
-            lines.append(line.rstrip("\n"))
-        return lines
+        super().__init__(timeout=60)
+        assert f"{PLATES} plates" in self.greeting
 
     def ask(self, line):
         started = time.monotonic()
-        self.send(line)
-        reply = self.read()
+        reply = super().ask(line)
         print(f"{time.monotonic() - started:.3f} s  {line}: {reply[-1]}")
-        assert reply[-1].startswith("OK"), reply
         return reply
 
 
@@ -57,7 +42,7 @@ def plate(n):
 
 
 def check_one_caller():
-    caller = Caller()
+    caller = TimedCaller()
     caller.ask("TARGET 0 90 300 -400 12")
     assert caller.ask("SEARCH")[-1].startswith(f"OK found {PLATES} plates")
     assert len(caller.ask(f"LIST {PLATES // 20}")) == 21
@@ -70,7 +55,7 @@ def check_one_caller():
 
 
 def check_filters():
-    caller = Caller()
+    caller = TimedCaller()
     caller.ask("TARGET 0 90 300 -400 12")
     caller.ask("SEARCH")
     for condition in ("dates 1800 2200", "depth 0", "scale 60", "clear 0"):
@@ -94,7 +79,7 @@ def check_filters():
 
 
 def check_magnitudes():
-    caller, fresh = Caller(), Caller()
+    caller, fresh = TimedCaller(), TimedCaller()
     for line in ("TARGET 0 90 300 -400 12", "SEARCH", "FILTER depth 0", "FILTER clear 0"):
         caller.ask(line)
     caller.ask("QUOTA 1000")
@@ -113,7 +98,7 @@ def check_magnitudes():
 
 
 def check_a_busy_caller_holds_up_nobody(line, summary):
-    busy, other = Caller(), Caller()
+    busy, other = TimedCaller(), TimedCaller()
     busy.ask("TARGET 0 90 300 -400 12")
     busy.ask("SEARCH")
     busy.send(line)
@@ -128,36 +113,19 @@ def check_a_busy_caller_holds_up_nobody(line, summary):
 
 def check_a_bad_last_record_is_named(records):
     """It has to manage in the least memory that README.md gives for a good catalog."""
-    bad = json.dumps({**plate(PLATES - 1), "date": "1975-06-31"})
-    with open("bad.json", "w") as file:
-        file.write("[" + ", ".join(records[:-1] + [bad]) + "]")
-    outcome = subprocess.run(
-        [os.environ["PROGRAM"], "--listen", f"127.0.0.1:{PORT}", "--catalog", "bad.json"],
-        capture_output=True,
-        text=True,
-        timeout=60,
-        env={**os.environ, "STET_MEMORY": "300M"},
-    )
-    assert outcome.returncode == 2, outcome
-    assert f"record {PLATES} (id P{PLATES - 1}): " in outcome.stderr, outcome
+    save_catalog(records[:-1] + [{**records[-1], "date": "1975-06-31"}], "bad.json")
+    complaint = complaint_about("bad.json", megabytes=300)
+    assert f"record {PLATES} (id P{PLATES - 1}): " in complaint, complaint
 
 
-records = [json.dumps(plate(n)) for n in range(PLATES)]
+records = [plate(n) for n in range(PLATES)]
 check_a_bad_last_record_is_named(records)
-with open("plates.json", "w") as file:
-    file.write("[" + ",\n".join(records) + "]")
-
-arguments = ["--listen", f"127.0.0.1:{PORT}", "--catalog", "plates.json"]
-server = subprocess.Popen([os.environ["PROGRAM"], *arguments], stdout=subprocess.PIPE)
-try:
-    assert server.stdout.readline().startswith(b"listening on")
+save_catalog(records)
+with listening() as server:
     check_one_caller()
     check_filters()
     check_magnitudes()
     check_a_busy_caller_holds_up_nobody("FILL", "OK order has 10 of 10 plates")
     check_a_busy_caller_holds_up_nobody("FILTER clear 0", f"OK passing {PLATES} of {PLATES}")
     check_a_busy_caller_holds_up_nobody("MAG 11", EVERY_PLATE)
-    server.terminate()
-    assert server.wait(timeout=20) == 0
-finally:
-    server.kill()
+    stop_cleanly(server)

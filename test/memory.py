@@ -5,32 +5,10 @@ It may turn a newcomer away, but every caller that it lets in has to get their a
 they all do what takes the most memory, at once. A new command that keeps or builds much belongs
 in `use_the_most_memory`.
 """
-import contextlib
-import json
 import multiprocessing
-import os
-import socket
-import subprocess
 import time
 
-PORT = int(os.environ["PORT"])
-FULL = "ERR busy the server is full, so call again later\n"
-
-
-class Caller:
-    def __init__(self, port):
-        self.socket = socket.create_connection(("127.0.0.1", port), timeout=120)
-        self.replies = self.socket.makefile()
-        self.greeting = self.replies.readline()
-
-    def send(self, *lines):
-        self.socket.sendall("".join(line + "\n" for line in lines).encode())
-
-    def expect(self, summary):
-        """Reads one reply, which has to end in this way."""
-        while not (line := self.replies.readline()).startswith(("OK", "ERR")):
-            assert line, "the server hung up"
-        assert line.startswith(summary), line
+from harness import PORT, complaint_about, everyone_asks, full_server, save_catalog
 
 
 def plate_id(n):
@@ -44,43 +22,11 @@ def plate(n):
     return {"id": plate_id(n), "date": f"{1800 + n % 401}-01-01", "ra": 0, "dec": 90, **glass}
 
 
-def start(port, plates, megabytes, chips=0):
+def catalog(plates, chips=0):
     """The first plate has the chips."""
     records = [plate(n) for n in range(plates)]
     records[0]["cracks"] = [[{"x": 9999, "y": 4}]] * chips
-    with open(f"{port}.json", "w") as file:
-        json.dump(records, file)
-    return subprocess.Popen(
-        [os.environ["PROGRAM"], "--listen", f"127.0.0.1:{port}", "--catalog", f"{port}.json"],
-        stdout=subprocess.PIPE,
-        env={**os.environ, "STET_MEMORY": f"{megabytes}M"},
-    )
-
-
-@contextlib.contextmanager
-def full_server(port, plates, megabytes, chips):
-    """Yields as many callers as the server lets in, each with a search that found every plate."""
-    server = start(port, plates, megabytes, chips)
-    try:
-        assert server.stdout.readline().startswith(b"listening on")
-        callers = []
-        while (caller := Caller(port)).greeting != FULL:
-            assert caller.greeting.startswith("OK Old Sky"), caller.greeting
-            everyone_asks([caller], "TARGET 0 90 0 0 12", "OK target set")
-            callers.append(caller)
-        print(f"{len(callers)} callers got in, with {plates} plates and {megabytes} MB", flush=True)
-        everyone_asks(callers, "SEARCH", f"OK found {plates} plates")
-        yield callers
-    finally:
-        server.kill()
-        server.wait()
-
-
-def everyone_asks(callers, line, summary):
-    for caller in callers:
-        caller.send(line)
-    for caller in callers:
-        caller.expect(summary)
+    return records
 
 
 def everyone_decides(callers, verb, numbers):
@@ -90,7 +36,7 @@ def everyone_decides(callers, verb, numbers):
             caller.send(*batch)
         for caller in callers:
             for _ in batch:
-                caller.expect("OK order has")
+                caller.read("OK order has")
 
 
 def use_the_most_memory(callers, plates, drops):
@@ -101,7 +47,7 @@ def use_the_most_memory(callers, plates, drops):
 
     # To choose all the years but one takes the largest table.
     for quota in (400, 1000):
-        everyone_asks(callers, f"QUOTA {quota}", "OK")
+        everyone_asks(callers, f"QUOTA {quota}")
         everyone_asks(callers, "FILL", f"OK order has {quota} of {quota} plates")
 
     # An added plate takes more memory than one that a fill chose.
@@ -118,8 +64,8 @@ def use_the_most_memory(callers, plates, drops):
     time.sleep(3)  # longer than the listener would wait in a large send, with memory low
     for caller in callers:
         for _ in range(40):
-            caller.expect("OK order has 1000 of 1000 plates")
-            caller.expect("OK plate 1 of")
+            caller.read("OK order has 1000 of 1000 plates")
+            caller.read("OK plate 1 of")
 
     everyone_decides(callers, "DROP", range(plates - drops, plates))
     everyone_asks(callers, "FILTER off", f"OK passing {plates} of {plates}")
@@ -127,18 +73,14 @@ def use_the_most_memory(callers, plates, drops):
 
 
 def check_a_full_server(port, plates, megabytes, drops, chips):
-    with full_server(port, plates, megabytes, chips) as callers:
+    with full_server(catalog(plates, chips), megabytes, port) as callers:
         assert len(callers) >= 20, "turning everyone away is no answer"
         use_the_most_memory(callers, plates, drops)
 
 
 def check_too_little_memory():
-    server = start(PORT, plates=100_000, megabytes=64)
-    try:
-        assert server.wait(timeout=60) == 2
-        assert server.stdout.read() == b""
-    finally:
-        server.kill()
+    save_catalog(catalog(plates=100_000))
+    assert "too little memory" in complaint_about("plates.json", megabytes=64)
 
 
 if __name__ == "__main__":
