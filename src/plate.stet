@@ -120,10 +120,18 @@ pub fn Sighting.is_near_crack(self) -> Bool {
   @plate.cracks.any(crack => @crack_clearance(crack) < safe_distance_mm)
 }
 
-// Lower is better for a scan: sound glass around the star comes first, then a deeper plate, and
-// then more room around the star.
-pub fn Sighting.rank(self) -> (Bool, F64, F64) {
-  (@is_near_edge() or @is_near_crack(), -@plate.limiting_magnitude, -@edge_clearance())
+// Lower is better for a scan, comparing the fields in turn: sound glass around the star comes
+// first, then a deeper plate, and then more room around the star.
+pub data Rank { is_marked: Bool, negated_limit: F64, negated_clearance: F64 }
+
+Rank is Ordered
+
+pub fn Sighting.rank(self) -> Rank {
+  Rank {
+    is_marked: @is_near_edge() or @is_near_crack(),
+    negated_limit: -@plate.limiting_magnitude,
+    negated_clearance: -@edge_clearance(),
+  }
 }
 
 // This isn't rounded, since it's also printed.

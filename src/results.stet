@@ -1,11 +1,12 @@
 // What a search found for one target, the caller's filter and place in it, and the order made from
 // it.
 import bitset { BitSet }
+import ./candidates
 import ./catalog { Catalog, PlateNumber }
-import ./fill { Candidate }
+import ./fill
 import ./filter { Change, Filter }
 import ./order { Order, Quota }
-import ./plate { Sighting }
+import ./plate { Rank, Sighting }
 import ./refusal { Refusal }
 import ./rules
 import ./sky { Magnitude, Target }
@@ -58,9 +59,9 @@ pub fn Results.sighting(self, number: PlateNumber) -> Sighting {
   Sighting { plate, spot: plate.locate(@target) else panic("a found plate covers the target") }
 }
 
-pub fn Results.rank(self, number: PlateNumber) -> (Bool, F64, F64) {
+pub fn Results.rank(self, number: PlateNumber) -> Rank {
   // A NaN would be sorted last, however good its plate was.
-  claim not result.1.is_nan() and not result.2.is_nan()
+  claim not result.negated_limit.is_nan() and not result.negated_clearance.is_nan()
 
   @sighting(number).rank()
 }
@@ -234,29 +235,28 @@ pub fn Results.drop(edit self, id: Text?) fails Refusal {
 pub fn Results.fill(edit self) {
   claim rules.is_carried_out(old self, :fill, self)
 
-  // An ordered plate that doesn't pass still counts toward its year. It can't be chosen again.
-  var candidates = @best_first()
-  spec best = candidates
-  hidden = @ordered_but_filtered()
-  candidates.extend(hidden)
+  var offered = candidates.best_first(self)
+  spec best = offered
+  hidden = candidates.ordered_but_filtered(self)
+  offered.extend(hidden)
 
   // Every ordered plate is a candidate, before the fill and after it, so none is missed in counting
   // a year's plates.
-  prove every candidate in best { candidates.has(candidate) }
-  prove every candidate in hidden { candidates.has(candidate) }
-  prove every candidate in candidates { best.has(candidate) or hidden.has(candidate) }
+  prove every candidate in best { offered.has(candidate) }
+  prove every candidate in hidden { offered.has(candidate) }
+  prove every candidate in offered { best.has(candidate) or hidden.has(candidate) }
   prove every number in @order.plates {
-    any candidate in candidates { candidate.plate == number }
+    any candidate in offered { candidate.plate == number }
   }
 
-  fill.fill(edit @order, candidates)
+  fill.fill(edit @order, offered)
   prove every number in @order.plates {
-    any candidate in candidates { candidate.plate == number }
+    any candidate in offered { candidate.plate == number }
   }
 
-  prove every candidate in candidates {
+  prove every candidate in offered {
     rules.year_of(old self, candidate.plate) == candidate.year
-      and fill.has_year(@order, candidates, candidate.year)
+      and fill.has_year(@order, offered, candidate.year)
         == rules.has_year(old self, @order, candidate.year)
   }
 
@@ -268,80 +268,4 @@ pub fn Results.unfill(edit self) {
   claim rules.is_carried_out(old self, :unfill, self)
 
   @order.unfill()
-}
-
-fn Results.best_first(self) -> List<Candidate> {
-  // Every plate that passes is offered, under its own year.
-  claim every number in @passing {
-    any candidate in result { candidate.plate == number }
-  }
-
-  claim every candidate in result {
-    @passing.has(candidate.plate) and candidate.year == @catalog.plates[candidate.plate].date.year
-  }
-
-  // Each is offered once, and the better of two comes first.
-  claim result.all_distinct(candidate => candidate.plate)
-  claim every later in 0..result.size {
-    every earlier in 0..later {
-      rules.is_better(self, result[earlier].plate, result[later].plate)
-    }
-  }
-
-  var ranked = @passing.map(number => (@rank(number), number))
-  spec by_age = ranked
-  prove every later in 0..by_age.size {
-    every earlier in 0..later { by_age[earlier].1 < by_age[later].1 }
-  }
-
-  ranked.sort_by(entry => entry.0)  // The sort is stable, so a tie goes to the older plate.
-  prove every entry in ranked { not entry.0.1.is_nan() and not entry.0.2.is_nan() }
-  prove every entry in ranked {
-    if @rank(entry.1) returns rank { identical(rank, entry.0) }
-  }
-
-  prove every later in 0..ranked.size {
-    every earlier in 0..later {
-      ranked[earlier].0 < ranked[later].0 or ranked[earlier].0 == ranked[later].0
-    }
-  }
-
-  // The sort kept tied plates in order of age.
-  prove every later in 0..ranked.size {
-    every earlier in 0..later {
-      if ranked[earlier].0 == ranked[later].0 { ranked[earlier].1 < ranked[later].1 }
-    }
-  }
-
-  // So each plate is better than all that come after it.
-  prove every later in 0..ranked.size {
-    every earlier in 0..later {
-      ranked[earlier].1 != ranked[later].1
-        and rules.is_better(self, ranked[earlier].1, ranked[later].1)
-    }
-  }
-
-  ranked.map(((_, number)) => @candidate(number))
-}
-
-fn Results.ordered_but_filtered(self) -> List<Candidate> {
-  claim every number in @order.plates {
-    @passing.has(number) or any candidate in result { candidate.plate == number }
-  }
-
-  claim every candidate in result {
-    @order.plates.has(candidate.plate)
-      and not @passing.has(candidate.plate)
-      and candidate.year == @catalog.plates[candidate.plate].date.year
-  }
-
-  claim result.all_distinct(candidate => candidate.plate)
-
-  @order.plates.keys()
-    .filter(number => not @filter.passes(@catalog.plates[number], @target))
-    .map(number => @candidate(number))
-}
-
-fn Results.candidate(self, number: PlateNumber) -> Candidate {
-  Candidate { plate: number, year: @catalog.plates[number].date.year }
 }
