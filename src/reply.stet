@@ -112,17 +112,17 @@ pub fn page(results: Results, page: Int) -> Text fails Refusal {
 }
 
 pub fn browsed(results: Results) -> Text fails Refusal {
-  claim fails == (results.cursor is none)
+  claim fails == (results.browsed_index is none)
   claim if succeeds { not is_error(result) }
 
-  position = results.position()
-  sighting = results.sighting(results.passing[position])
+  index = results.browsed_index else fail Refusal.not_browsing
+  sighting = results.sighting(results.passing[index])
   Sighting { plate: glass, spot } = sighting
   star = sky.position_of(results.target.direction_on(glass.date))
   Margins { left, right, bottom, top } = sighting.margins()
   var text = "{plate_line(sighting)}\nstar {coordinates(star.ra, star.dec)}\n"
   text.add("edges left={mm(left)} right={mm(right)} bottom={mm(bottom)} top={mm(top)}\n")
-  last_line = ok("plate {position + 1} of {results.passing.size}")
+  last_line = ok("plate {index + 1} of {results.passing.size}")
 
   // The cracks may take megabytes, so they're written in place, and the text is never copied.
   text.reserve(crack_bytes(glass) + last_line.size)

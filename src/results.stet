@@ -11,6 +11,10 @@ import ./refusal { Refusal }
 import ./rules
 import ./sky { Magnitude, Target }
 
+// A place in the list of passing plates, counted from 0. Unlike a PlateNumber, it means another
+// plate once the filter or the magnitude changes.
+pub type ListIndex = Size
+
 pub type Results {
   pub readonly catalog: Frozen<Catalog>,
   pub readonly target: Target,
@@ -19,8 +23,7 @@ pub type Results {
   pub readonly filter: Filter = Filter {},
   pub readonly passing: List<PlateNumber>,
   pub readonly order: Order,
-  // the position in `passing` of the plate that is being browsed
-  pub readonly cursor: Size? = none,
+  pub readonly browsed_index: ListIndex? = none,
 }
   // Exactly the plates that show the target are found.
   claim every number: Int {
@@ -33,7 +36,7 @@ pub type Results {
     @passing.has(number) == (@found.has(number) and @filter.passes(plate, @target))
   }
   claim every later in 1..@passing.size { @passing[later - 1] < @passing[later] }
-  claim if @cursor is some(at) { at < @passing.size }
+  claim if @browsed_index is some(index) { index < @passing.size }
   // Only a plate that was found for this target can be ordered.
   claim every number in @order.plates { @found.has(number) }
 
@@ -75,7 +78,7 @@ pub fn Results.change_filter(edit self, change: Change) {
     every number: PlateNumber { @passing.has(number) == (old @found).has(number) }
   }
 
-  @apply_filter(@filter.after(change), @browsed())
+  @apply_filter(@filter.after(change), @browsed_number())
 }
 
 // Searches again for the same star, and carries the caller's work over to what that finds. Returns
@@ -116,18 +119,18 @@ pub fn Results.set_magnitude(edit self, magnitude: Magnitude) -> List<PlateNumbe
   var order = copy @order
   removed = order.keep_only(corrected.found)
   corrected.order = order
-  corrected.apply_filter(@filter, @browsed())
+  corrected.apply_filter(@filter, @browsed_number())
   self = corrected
   removed
 }
 
-fn Results.browsed(self) -> PlateNumber? { @cursor.map(at => @passing[at]) }
+fn Results.browsed_number(self) -> PlateNumber? { @browsed_index.map(index => @passing[index]) }
 
-// The caller stays on the `browsed` plate if it passes.
-fn Results.apply_filter(edit self, filter: Filter, browsed: PlateNumber?) {
+// The caller stays on the browsed plate if it passes.
+fn Results.apply_filter(edit self, filter: Filter, browsed_number: PlateNumber?) {
   @filter = filter
   @passing = @found.list().filter(number => @filter.passes(@catalog.plates[number], @target))
-  @cursor = if browsed is some(number) { @passing.find(number) } else { none }
+  @browsed_index = if browsed_number is some(number) { @passing.find(number) } else { none }
 }
 
 const page_size = 20
@@ -146,18 +149,10 @@ pub fn Results.page(self, page: Int) -> [PlateNumber] fails Refusal {
   @passing[(page - 1) * page_size..].first_items(page_size)
 }
 
-fn Results.found_plate(self, id: Str) -> PlateNumber fails Refusal {
+fn Results.found_number(self, id: Str) -> PlateNumber fails Refusal {
   number = @catalog.number_of(id) else fail Refusal.unknown_plate
   if @found.has(number) { number } else { fail Refusal.not_found }
 }
-
-// Where in `passing` the plate with this id is.
-fn Results.position_of(self, id: Str) -> Size fails Refusal {
-  @passing.find(@found_plate(id)) else fail Refusal.filtered
-}
-
-// Where in `passing` the plate that is being browsed is.
-pub fn Results.position(self) -> Size fails Refusal { @cursor else fail Refusal.not_browsing }
 
 // With no id, it begins at the oldest plate.
 pub fn Results.browse(edit self, id: Text?) fails Refusal {
@@ -167,7 +162,8 @@ pub fn Results.browse(edit self, id: Text?) fails Refusal {
     none => succeeds and rules.is_carried_out(old self, :browse(id), self)
   }
 
-  @move_to(if id is some(given) { @position_of(given) } else { 0 })
+  given = id else return @move_to(0)
+  @move_to(@passing.find(@found_number(given)) else fail Refusal.filtered)
 }
 
 pub fn Results.next(edit self) fails Refusal {
@@ -177,7 +173,7 @@ pub fn Results.next(edit self) fails Refusal {
     none => succeeds and rules.is_carried_out(old self, :next, self)
   }
 
-  @move_to(@position() + 1)
+  @move_by(1)
 }
 
 pub fn Results.previous(edit self) fails Refusal {
@@ -187,19 +183,25 @@ pub fn Results.previous(edit self) fails Refusal {
     none => succeeds and rules.is_carried_out(old self, :previous, self)
   }
 
-  @move_to(@position() - 1)
+  @move_by(-1)
 }
 
-fn Results.move_to(edit self, position: Int) fails Refusal {
-  if not (0 <= position < @passing.size) { fail Refusal.no_more }
-  @cursor = position
+fn Results.move_by(edit self, steps: Int) fails Refusal {
+  index = @browsed_index else fail Refusal.not_browsing
+  @move_to(index + steps)
+}
+
+fn Results.move_to(edit self, index: Int) fails Refusal {
+  if not (0 <= index < @passing.size) { fail Refusal.no_more }
+  @browsed_index = index
 }
 
 // The plate with this id, or with no id, the one that is being browsed.
-fn Results.named(self, id: Text?) -> PlateNumber fails Refusal {
+fn Results.named_number(self, id: Text?) -> PlateNumber fails Refusal {
   claim if succeeds { @found.has(result) }
 
-  if id is some(given) { @found_plate(given) } else { @passing[@position()] }
+  if id is some(given) { return @found_number(given) }
+  @browsed_number() else fail Refusal.not_browsing
 }
 
 pub fn Results.set_quota(edit self, quota: Quota) fails Refusal {
@@ -219,7 +221,7 @@ pub fn Results.add(edit self, id: Text?) fails Refusal {
     none => succeeds and rules.is_carried_out(old self, :add(id), self)
   }
 
-  @order.add(@named(id))
+  @order.add(@named_number(id))
 }
 
 pub fn Results.drop(edit self, id: Text?) fails Refusal {
@@ -229,7 +231,7 @@ pub fn Results.drop(edit self, id: Text?) fails Refusal {
     none => succeeds and rules.is_carried_out(old self, :drop(id), self)
   }
 
-  @order.drop(@named(id))
+  @order.drop(@named_number(id))
 }
 
 pub fn Results.fill(edit self) {

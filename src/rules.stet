@@ -64,7 +64,7 @@ pub spec fn taken_out(was: Order, order: Order) -> [PlateNumber] {
 }
 
 spec fn refusal_at_end(results: Results, end: Int) -> Refusal? {
-  at = results.cursor else return :not_browsing
+  at = results.browsed_index else return :not_browsing
   if at == end { :no_more } else { none }
 }
 
@@ -81,7 +81,7 @@ spec fn named(results: Results, id: Text?) -> PlateNumber? {
     return results.catalog.plates.find_where(plate => plate.id == given)
   }
 
-  results.passing.get(try results.cursor)
+  results.passing.get(try results.browsed_index)
 }
 
 // How a target's first search leaves things. Which plates it finds is a claim on Results.
@@ -92,7 +92,7 @@ pub spec fn is_fresh(results: Results) -> Bool {
     and order.dropped.is_empty()
     and order.quota == 10
     and results.filter == Filter {}
-    and results.cursor is none
+    and results.browsed_index is none
 }
 
 // What a command that isn't refused makes of the results.
@@ -135,17 +135,17 @@ spec fn is_changed(was: Filter, change: Change, filter: Filter) -> Bool {
 }
 
 spec fn is_browsed(before: Results, command: Command, after: Results) -> Bool {
-  cursor = after.cursor
+  index = after.browsed_index
   match command {
     :filter(_) | :magnitude(_) => match named(before, none) {
       some(plate) if after.passing.has(plate) => named(after, none) == plate
-      else => cursor is none
+      else => index is none
     }
-    :browse(none) => cursor == 0
-    :browse(id) => cursor is some(at) and before.passing.get(at) == named(before, id)
-    :next => before.cursor is some(from) and cursor is some(at) and at == from + 1
-    :previous => before.cursor is some(from) and cursor is some(at) and at == from - 1
-    else => cursor == before.cursor
+    :browse(none) => index == 0
+    :browse(id) => index is some(at) and before.passing.get(at) == named(before, id)
+    :next => before.browsed_index is some(from) and index is some(at) and at == from + 1
+    :previous => before.browsed_index is some(from) and index is some(at) and at == from - 1
+    else => index == before.browsed_index
   }
 }
 
