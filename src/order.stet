@@ -71,31 +71,21 @@ pub fn Order.unfill(edit self) {
   @plates.retain(plate => @added.has(plate))
 }
 
-// Takes out the server's choices that aren't among these, and returns them, oldest first. Only the
-// caller may take out a plate that they added, so it's refused if one of those would have to go.
-pub fn Order.keep_only(edit self, found: BitSet) -> List<PlateNumber> fails Refusal {
-  claim fails == any plate in old @added { not found.has(plate) }
-  claim if fails {
-    fails :too_faint(named)
-      and named == (old @added).keys().sorted().filter(plate => not found.has(plate))
-  }
+// Takes out the server's choices that aren't among these, and returns them, oldest first.
+pub fn Order.keep_only(edit self, kept: BitSet) -> List<PlateNumber> {
+  // Only the caller may take out a plate that they added.
+  proved require every plate in @added { kept.has(plate) }
 
-  claim if succeeds {
-    result == (old @plates).keys().sorted().filter(plate => not @plates.has(plate))
-  }
-
+  claim result == (old @plates).keys().sorted().filter(plate => not @plates.has(plate))
   claim every plate: PlateNumber {
-    @plates.has(plate) == ((old @plates).has(plate) and (fails or found.has(plate)))
+    @plates.has(plate) == ((old @plates).has(plate) and kept.has(plate))
   }
 
-  in_the_way = @added.keys().sorted().filter(plate => not found.has(plate))
-  if not in_the_way.is_empty() { fail Refusal.too_faint(in_the_way) }
-
-  leaving = @oldest_first().filter(plate => not found.has(plate))
-  @plates.retain(plate => found.has(plate))
+  leaving = @oldest_first().filter(plate => not kept.has(plate))
+  @plates.retain(plate => kept.has(plate))
   proof filter_same(
     (old @plates).keys().sorted(),
-    plate => not found.has(plate),
+    plate => not kept.has(plate),
     plate => not @plates.has(plate),
   )
   leaving
@@ -118,5 +108,10 @@ pub fn Order.oldest_first(self) -> List<PlateNumber> {
   claim every later in 1..result.size { result[later - 1] < result[later] }
   claim result.size == @plates.size and every plate in result { @plates.has(plate) }
 
-  @plates.keys().sorted()
+  by_age(@plates)
 }
+
+pub fn Order.added_oldest_first(self) -> List<PlateNumber> { by_age(@added) }
+
+// A later plate has a higher number.
+fn by_age(plates: Set<PlateNumber>) -> List<PlateNumber> { plates.keys().sorted() }

@@ -59,12 +59,7 @@ pub fn not_understood(problem: ParseError) -> Text {
 pub fn refused(refusal: Refusal, catalog: Catalog) -> Text {
   claim is_error(result)
 
-  ids = match refusal {
-    :too_faint(in_the_way) => in_the_way.map(number => " {catalog.plates[number].id}").join("")
-    else => ""
-  }
-
-  error(refusal.code, "{refusal.explanation}{ids}")
+  error(refusal.code, refusal.explanation(catalog))
 }
 
 pub fn target_set(target: Target) -> Text {

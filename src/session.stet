@@ -97,7 +97,7 @@ fn Session.run(edit self, command: Command) -> Text fails Refusal {
       reply.searched(@results())
     }
     :magnitude(magnitude) => {
-      removed = @results().set_magnitude(magnitude)
+      removed = @results().search_again_at(magnitude)
       reply.magnitude_set(@results(), removed)
     }
     :show_filter => reply.filtered(@results())

@@ -20,7 +20,7 @@ pub fn search(catalog: Frozen<Catalog>, target: Target) -> Results {
 
 // Searches again for the same star, and carries the caller's work over to what that finds. Returns
 // the plates that left the order.
-pub fn Results.set_magnitude(edit self, magnitude: Magnitude) -> List<PlateNumber> fails Refusal {
+pub fn Results.search_again_at(edit self, magnitude: Magnitude) -> List<PlateNumber> fails Refusal {
   claim if fails { identical(self, old self) }
   claim if succeeds { result == rules.taken_out((old self).order, @order) }
   claim match rules.refusal(old self, :magnitude(magnitude)) {
@@ -38,21 +38,22 @@ pub fn Results.set_magnitude(edit self, magnitude: Magnitude) -> List<PlateNumbe
 
   claim every number in old @order.added { @order.plates.has(number) }
 
+  // 0 and -0 are equal but print differently, so going on would change the target's line for a MAG
+  // that has to change nothing.
   if magnitude == @target.magnitude { return [] }
 
-  var corrected = search(@catalog, Target { ..@target, magnitude })
-
-  // An added plate covers the star, so only its limit can keep it from being found.
-  prove every number in @order.added {
-    corrected.found.has(number) == not (magnitude > @catalog.plates[number].limiting_magnitude)
-  }
-
+  // An added plate covers the star, so only its limit can keep it from being found again.
+  too_shallow = @order.added_oldest_first()
+    .filter(number => magnitude > @catalog.plates[number].limiting_magnitude)
   proof filter_same(
     @order.added.keys().sorted(),
     number => rules.is_too_shallow(self, number, magnitude),
-    number => not corrected.found.has(number),
+    number => magnitude > @catalog.plates[number].limiting_magnitude,
   )
 
+  if not too_shallow.is_empty() { fail Refusal.too_faint(too_shallow) }
+
+  var corrected = search(@catalog, Target { ..@target, magnitude })
   var order = copy @order
   removed = order.keep_only(corrected.found)
   corrected.order = order
