@@ -4,13 +4,10 @@
 
 import cli
 import net
-import runtime
-import settings
 import tasks
 import server/listener
-import ./capacity { Capacity }
-import ./catalog { Catalog }
-import ./reply
+import ./capacity
+import ./catalog
 import ./talk
 
 data Options {
@@ -24,7 +21,7 @@ Options is cli.Cli { catalog as "--catalog" }
 fn main() {
   Options { listen: address, catalog: file } = cli.read<Options>("plate-finder")
   plates = Frozen.of(catalog.load(file.path()))
-  room = capacity_for(plates)
+  room = capacity.for_catalog(plates)
   has_listened = listener.serve(
     address.host,
     address.port,
@@ -34,14 +31,4 @@ fn main() {
     talk.send_goodbye,
   )
   if not has_listened { tasks.quit(1) }
-}
-
-fn capacity_for(plates: Catalog) -> Capacity {
-  limit = runtime.read(:memory_limit) else Size.max_items()
-  used = runtime.read(:memory) else 0
-  var crack_bytes: Size = 0
-  for glass in plates.plates { crack_bytes = max(crack_bytes, reply.crack_bytes(glass)) }
-
-  capacity.plan(plates.plates.size, crack_bytes, limit, used)
-    else fail settings.invalid("STET_MEMORY", "there's too little memory to search this catalog")
 }

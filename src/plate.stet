@@ -15,6 +15,11 @@ pub type Length = F64 where 1.0 <= it <= 10_000.0
 pub type Scale = F64 where 0.01 <= it <= 100_000.0
 pub type Rotation = F64 where -360.0 <= it <= 360.0
 
+// Length repeats the number, since naming it there would change the message about a bad record.
+pub const max_side_mm: Length = 10_000.0
+
+expect Length.of(max_side_mm + 1e-9) is none
+
 pub type Point = Vec2<F64>
 
 // A line through these points. A single point is a chip.
@@ -134,8 +139,21 @@ pub fn Sighting.rank(self) -> Rank {
   }
 }
 
+pub data MeasuredCrack { crack: read Crack, distance_mm: F64 }
+
+// Cracks that are as near stay in the catalog's order.
+pub fn Sighting.cracks_nearest_first(self) -> List<MeasuredCrack> {
+  var measured = @plate.cracks.map(crack => MeasuredCrack {
+    crack,
+    distance_mm: distance_to_crack(@spot, crack),
+  })
+
+  measured.sort_by(entry => entry.distance_mm)
+  measured
+}
+
 // This isn't rounded, since it's also printed.
-pub fn distance_to_crack(spot: Point, crack: Crack) -> F64 {
+fn distance_to_crack(spot: Point, crack: Crack) -> F64 {
   var nearest = (spot - crack[0]).length()
   for end in 1..crack.size {
     nearest = min(nearest, distance_to_segment(spot, crack[end - 1], crack[end]))

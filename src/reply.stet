@@ -1,10 +1,11 @@
 // The words of each reply. A reply is any number of lines of data, and then one line that begins
 // with OK or ERR.
+import ./capacity
 import ./catalog { Catalog, PlateNumber }
 import ./command { ParseError }
 import ./filter { Filter }
 import ./order { Order }
-import ./plate { Crack, Margins, Plate, Sighting }
+import ./plate { Margins, MeasuredCrack, Sighting }
 import ./refusal { Refusal }
 import ./results { Results }
 import ./rules
@@ -112,28 +113,19 @@ pub fn browsed(results: Results) -> Text fails Refusal {
 
   index = results.browsed_index else fail Refusal.not_browsing
   sighting = results.sighting(results.passing[index])
-  Sighting { plate: glass, spot } = sighting
-  star = sky.position_of(results.target.direction_on(glass.date))
+  star = sky.position_of(results.target.direction_on(sighting.plate.date))
   Margins { left, right, bottom, top } = sighting.margins()
   var text = "{plate_line(sighting)}\nstar {coordinates(star.ra, star.dec)}\n"
   text.add("edges left={mm(left)} right={mm(right)} bottom={mm(bottom)} top={mm(top)}\n")
   last_line = ok("plate {index + 1} of {results.passing.size}")
 
   // The cracks may take megabytes, so they're written in place, and the text is never copied.
-  text.reserve(crack_bytes(glass) + last_line.size)
-  distances = glass.cracks.map(crack => plate.distance_to_crack(spot, crack))
-  var nearest_first = List.filled_by(distances.size, at => at)
-  nearest_first.sort_by(at => distances[at])
-  for at in nearest_first { add_crack_line(edit text, distances[at], glass.cracks[at]) }
+  cracks = sighting.cracks_nearest_first()
+  text.reserve(capacity.crack_text_bound(sighting.plate) + last_line.size)
+  for measured in cracks { add_crack_line(edit text, measured) }
 
   text.add(last_line)
   text
-}
-
-// The most that a plate's cracks can add to the reply that browses it.
-pub fn crack_bytes(glass: Plate) -> Size {
-  (per_crack, per_point) = ("crack distance=14142.14 path=".size, "10000.00,10000.00;".size)
-  glass.cracks.sum(crack => per_crack + per_point * crack.size)
 }
 
 pub fn order_changed(order: Order) -> Text {
@@ -181,9 +173,10 @@ fn plate_line(sighting: Sighting) -> Text {
   line
 }
 
-fn add_crack_line(edit text: Text, distance: F64, crack: Crack) {
-  text.add("crack distance={mm(distance)} path=")
-  for at, point in crack {
+// `capacity.crack_text_bound` has to allow for all that this writes.
+fn add_crack_line(edit text: Text, measured: MeasuredCrack) {
+  text.add("crack distance={mm(measured.distance_mm)} path=")
+  for at, point in measured.crack {
     if at > 0 { text.push(';') }
     text.add("{mm(point.x)},{mm(point.y)}")
   }

@@ -17,7 +17,7 @@ test "the server won't start on a bad catalog" {
     (object_of(second.members() + [`"craks":[]`]), ":2: craks isn't allowed"),
     (Record { ..second, cracks: [[]] }.json(), "must have a point"),
     (Record { ..second, cracks: [[(5.0, 101.0)]] }.json(), "off the glass"),
-    (Record { ..second, width_mm: 0.0 }.json(), ":2: width_mm must"),
+    (Record { ..second, width_mm: 0.0 }.json(), ":2: width_mm must be 1.0 to 10000.0"),
   )
   expect complaint_about(catalog_of([first.json(), bad])).contains(complaint)
 }
