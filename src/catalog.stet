@@ -59,8 +59,6 @@ pub fn load(file: Path) -> Catalog {
   }
 }
 
-data Labeled is Json { id: PlateId }
-
 // `settings.json_file` only says on which line it failed, so this reads the file again to name the
 // record. Returns none if no one record is at fault, or the file can't be read twice.
 fn first_bad_record(file: Path) -> LogLine? {
@@ -71,22 +69,37 @@ fn first_bad_record(file: Path) -> LogLine? {
   // It has to be just as strict as `settings.json_file`, to stop at the same record.
   is_lenient = Env.get("STET_UNKNOWN_KEYS") == "warn"
   _ = json.decode_strict<List<Plate>>(text, ignores_unknown_names: is_lenient) catch error {
-    // Its path begins with the record's index, as in [11].date.
-    index = try (try error.path.strip_prefix("[")).cut(']').0.to_int()
-    return name_of_record(text, index)
+    return name_of_record(text, try record_index(error.path))
   }
 
   none
 }
 
+// The path of an error inside a record begins with the record's index, as in [11].date. An error
+// about the whole file has no such path.
+fn record_index(path: Str) -> Int? {
+  after_bracket = try path.strip_prefix("[")
+  (index, _) = after_bracket.cut(']')
+  index.to_int()
+}
+
+expect record_index("[11].cracks[2]") == 11
+expect record_index("") is none
+
+// A bad record can't be read as a Plate. This reads its id alone, and skips the other fields.
+data IdOnly is Json { id: PlateId }
+
+// Some Windows tools begin a file with this. The JSON decoders skip it, but `json.Parts` doesn't.
+const byte_order_mark = "\u{feff}"
+
 fn name_of_record(text: Str, index: Int) -> LogLine {
   // The records are stepped over as text, since parsing them all would take too much memory.
-  var records = json.Parts.of(text.trim_prefix("\u{feff}"))
+  var records = json.Parts.of(text.trim_prefix(byte_order_mark))
   for _ in 0..index { _ = records.next_item() }
 
   record = records.next_item() else panic("the error was in this record")
-  match json.try_decode<Labeled>(record) {
-    some(Labeled { id }) => "record {index + 1} (id {id})"
+  match json.try_decode<IdOnly>(record) {
+    some(IdOnly { id }) => "record {index + 1} (id {id})"
     none => "record {index + 1}"
   }
 }

@@ -195,7 +195,7 @@ spec fn is_decided(was: Order, order: Order, plate: PlateNumber, is_wanted: Bool
 
 // A fill keeps the plates that are there, and leaves out those that the caller dropped. What it
 // chooses doesn't count as added.
-pub spec fn keeps_choices(was: Order, order: Order) -> Bool {
+spec fn keeps_choices(was: Order, order: Order) -> Bool {
   order.quota == was.quota and identical(order.added, was.added) and every plate: PlateNumber {
     order.dropped.has(plate) == was.dropped.has(plate)
       and if was.plates.has(plate) {
@@ -211,7 +211,7 @@ spec fn chooses_only_passing(before: Results, order: Order) -> Bool {
 }
 
 // No place stays empty that a usable plate could take.
-pub spec fn leaves_no_place(before: Results, order: Order) -> Bool {
+spec fn leaves_no_place(before: Results, order: Order) -> Bool {
   order.plates.size == order.quota
     or every plate in before.passing { order.plates.has(plate) or before.order.dropped.has(plate) }
 }

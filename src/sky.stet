@@ -10,8 +10,8 @@ pub type Declination = F64 where -90.0 <= it <= 90.0    // degrees
 pub type Magnitude = F64 where -30.0 <= it <= 30.0      // A larger magnitude is fainter.
 
 // These take in every photograph of the sky, and catch a mistyped century.
-pub const first_year = 1800
-pub const last_year = 2200
+const first_year = 1800
+const last_year = 2200
 
 pub type PlateDate = time.Date
   where first_year <= it.year <= last_year, "must be in the years 1800 to 2200"
