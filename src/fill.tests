@@ -40,6 +40,9 @@ test "the server works around the caller's choices" {
 
 type SmallYear = Int where 1900 <= it <= 1907
 type SmallQuota = Int where 1 <= it <= 12
+
+// What the caller does with a plate. `leave_too` is a second `leave`, so that about half of the
+// drawn plates are left for the fill to choose among.
 type Choice = add | drop | leave | leave_too
 type Shelf = List<(SmallYear, Choice)> where it.size <= 24
 

@@ -36,16 +36,48 @@ fn small_catalog() -> Frozen<Catalog> {
   Frozen.of(Catalog.new(plates))
 }
 
-// One condition of each kind, the change that removes it, and the plates that it rules out for a
-// star of this magnitude.
-fn Kind.example(self, magnitude: Int) -> (Change, Change, List<Int>) {
-  span = Dates { first: date("1900-01-01"), last: date("1920-01-01") }
+// The one condition of each kind that the steps set.
+fn Kind.condition(self) -> Change {
   match self {
-    :dates => (:dates(span), :dates(none), [3, 4, 6])
-    :depth =>
-      (:depth(5.0), :depth(none), [0, 1, 2, 3, 4, 5, 6].filter(n => limits[n] - magnitude < 5))
-    :scale => (:scale(60.0), :scale(none), [2, 3])
-    :clear => (:clear(6.0), :clear(none), [0, 3])
+    :dates => :dates(Dates { first: date("1900-01-01"), last: date("1920-01-01") })
+    :depth => :depth(5.0)
+    :scale => :scale(60.0)
+    :clear => :clear(6.0)
+  }
+}
+
+fn Kind.removal(self) -> Change {
+  match self {
+    :dates => :dates(none)
+    :depth => :depth(none)
+    :scale => :scale(none)
+    :clear => :clear(none)
+  }
+}
+
+// Whether that condition rules out plate n for a star of this magnitude, as worked out by hand.
+fn Kind.rules_out(self, n: Int, magnitude: Int) -> Bool {
+  match self {
+    :dates => n is 3 | 4 | 6
+    :depth => limits[n] - magnitude < 5
+    :scale => n is 2 | 3
+    :clear => n is 0 | 3
+  }
+}
+
+fn Step.commands(self) -> List<Command> {
+  match self {
+    :retarget(at_pole) => [:target(star(0.0, if at_pole { 90.0 } else { 0.0 })), :search]
+    :magnitude(magnitude) => [:magnitude(F64(magnitude))]
+    :quota(quota) => [:quota(quota)]
+    :add(n) => [:add("{n}")]
+    :drop(n) => [:drop("{n}")]
+    :fill => [:fill]
+    :unfill => [:unfill]
+    :require_kind(kind) => [:filter(kind.condition())]
+    :remove_kind(kind) => [:filter(kind.removal())]
+    :filter_off => [:filter(:off)]
+    :browse(n) => [:browse("{n}")]
   }
 }
 
@@ -61,17 +93,31 @@ type Model {
   browsed: Int? = none,
 }
 
+fn Model.after_search(at_pole: Bool) -> Model {
+  Model { covering: if at_pole { [5, 6] } else { [0, 1, 2, 3, 4] } }
+}
+
 fn Model.found(self) -> List<Int> { @covering.filter(n => limits[n] >= @magnitude) }
 
 fn Model.passing(self) -> List<Int> {
-  @found().filter(n => not @conditions.any(kind => kind.example(@magnitude).2.has(n)))
+  @found().filter(n => not @conditions.any(kind => kind.rules_out(n, @magnitude)))
 }
 
-fn Session.retarget(edit self, at_pole: Bool) -> Model {
-  _ = @answer(:target(star(0.0, if at_pole { 90.0 } else { 0.0 })))
-  expect @answer(:order).starts_with("ERR no_search")
-  _ = @answer(:search)
-  Model { covering: if at_pole { [5, 6] } else { [0, 1, 2, 3, 4] } }
+// It has just searched for the star at 0h.
+fn searched_session() -> Session {
+  var session = Session.new(small_catalog())
+  expect session.follow(:retarget(false))
+  session
+}
+
+// Sends the step's commands, and returns whether they were accepted.
+fn Session.follow(edit self, step: Step) -> Bool {
+  for command in step.commands() {
+    if not @accepts(command) { return false }
+    if command is :target(_) { expect @answer(:order).starts_with("ERR no_search") }
+  }
+
+  true
 }
 
 fn Session.accepts(edit self, command: Command) -> Bool { not @answer(command).starts_with("ERR") }
@@ -81,14 +127,17 @@ fn Session.printed(edit self, command: Command) -> List<Int> {
 }
 
 test "the printed order, list and browsing agree with plain lists" (steps: List<Step>) {
-  var session = Session.new(small_catalog())
-  var model = session.retarget(false)
+  var session = searched_session(), model = Model.after_search(at_pole: false)
   for step in steps {
+    is_accepted = session.follow(step)
     match step {
-      :retarget(at_pole) => model = session.retarget(at_pole)
+      :retarget(at_pole) => {
+        expect is_accepted
+        model = Model.after_search(at_pole)
+      }
       :magnitude(magnitude) => {
         keeps_added = model.ordered.all(n => model.filled.has(n) or limits[n] >= magnitude)
-        expect session.accepts(:magnitude(F64(magnitude))) == keeps_added
+        expect is_accepted == keeps_added
         if keeps_added {
           model.magnitude = magnitude
           model.ordered.retain(n => limits[n] >= magnitude)
@@ -97,13 +146,13 @@ test "the printed order, list and browsing agree with plain lists" (steps: List<
       }
       :quota(quota) => {
         fits = model.ordered.size <= quota
-        expect session.accepts(:quota(quota)) == fits
+        expect is_accepted == fits
         if fits { model.quota = quota }
       }
       :add(n) => {
         fits =
           model.found().has(n) and not model.ordered.has(n) and model.ordered.size < model.quota
-        expect session.accepts(:add("{n}")) == (fits or model.filled.has(n))
+        expect is_accepted == (fits or model.filled.has(n))
         model.filled.retain(other => other != n)
         if fits {
           model.ordered.push(n)
@@ -111,13 +160,13 @@ test "the printed order, list and browsing agree with plain lists" (steps: List<
         }
       }
       :drop(n) => {
-        expect session.accepts(:drop("{n}")) == model.found().has(n)
+        expect is_accepted == model.found().has(n)
         model.ordered.retain(other => other != n)
         model.filled.retain(other => other != n)
         if model.found().has(n) { model.dropped.push(n) }
       }
       :fill => {
-        expect session.accepts(:fill)
+        expect is_accepted
         usable = model.passing().filter(n => not model.dropped.has(n))
         allowed = model.found().filter(n => usable.has(n) or model.ordered.has(n))
         chosen = allowed.filter(n => session.printed(:order).has(n))
@@ -133,24 +182,24 @@ test "the printed order, list and browsing agree with plain lists" (steps: List<
         model.ordered = chosen
       }
       :unfill => {
-        expect session.accepts(:unfill)
+        expect is_accepted
         model.ordered.retain(n => not model.filled.has(n))
         model.filled.clear()
       }
       :require_kind(kind) => {
-        expect session.accepts(:filter(kind.example(model.magnitude).0))
+        expect is_accepted
         model.conditions.push(kind)
       }
       :remove_kind(kind) => {
-        expect session.accepts(:filter(kind.example(model.magnitude).1))
+        expect is_accepted
         model.conditions.retain(other => other != kind)
       }
       :filter_off => {
-        expect session.accepts(:filter(:off))
+        expect is_accepted
         model.conditions.clear()
       }
       :browse(n) => {
-        expect session.accepts(:browse("{n}")) == model.passing().has(n)
+        expect is_accepted == model.passing().has(n)
         if model.passing().has(n) { model.browsed = n }
       }
     }
@@ -169,27 +218,10 @@ test "the printed order, list and browsing agree with plain lists" (steps: List<
   }
 }
 
-fn Step.commands(self) -> List<Command> {
-  match self {
-    :retarget(at_pole) => [:target(star(0.0, if at_pole { 90.0 } else { 0.0 })), :search]
-    :magnitude(magnitude) => [:magnitude(F64(magnitude))]
-    :quota(quota) => [:quota(quota)]
-    :add(n) => [:add("{n}")]
-    :drop(n) => [:drop("{n}")]
-    :fill => [:fill]
-    :unfill => [:unfill]
-    :require_kind(kind) => [:filter(kind.example(10).0)]
-    :remove_kind(kind) => [:filter(kind.example(10).1)]
-    :filter_off => [:filter(:off)]
-    :browse(n) => [:browse("{n}")]
-  }
-}
-
 test "a plate leaves the order only if the caller asks, or else the reply names it" (
   steps: List<Step>,
 ) {
-  var session = Session.new(small_catalog())
-  _ = session.retarget(false)
+  var session = searched_session()
   for step in steps {
     for command in step.commands() {
       before = session.printed(:order)
@@ -206,9 +238,8 @@ test "a refused MAG names just what has to be dropped, in the order's sequence" 
   steps: List<Step>,
   magnitude: WholeMagnitude,
 ) {
-  var session = Session.new(small_catalog())
-  _ = session.retarget(false)
-  for command in steps.flat_map(step => step.commands()) { _ = session.answer(command) }
+  var session = searched_session()
+  for step in steps { _ = session.follow(step) }  // A drawn step may well be refused.
 
   ordered = session.printed(:order)
   retry = Command.magnitude(F64(magnitude))
@@ -227,7 +258,7 @@ test "a refused MAG names just what has to be dropped, in the order's sequence" 
 
 fn Session.accepts_after_dropping(self, plates: [Int], command: Command) -> Bool {
   var trial = copy self
-  for n in plates { _ = trial.answer(:drop("{n}")) }
+  for n in plates { expect trial.accepts(:drop("{n}")) }
 
   trial.accepts(command)
 }

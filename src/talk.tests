@@ -10,12 +10,14 @@ fn roomy() -> Capacity {
 test "a search, MAG, filter or fill that is interrupted changes nothing, and can be tried again" {
   plates = List.filled_by(3, at => plate_at(180.0, 0.0, "{1900 + at}-01-01", "P{at}"))
   var session = Session.new(Frozen.of(Catalog.new(plates)))
-  _ = session.answer(:target(star(180.0, 0.0)))
+  expect session.answer(:target(star(180.0, 0.0))).ends_with("OK target set\n")
   expect_interrupted(edit session, :search)
   expect session.answer(:list(1)).starts_with("ERR no_search")
   expect answer_on_helper_thread(edit session, :search, roomy()).starts_with("OK found 3 plates")
 
-  for request in [Command.add("P1"), :drop("P2"), :browse(none)] { _ = session.answer(request) }
+  for request in [Command.add("P1"), :drop("P2"), :browse(none)] {
+    expect not session.answer(request).starts_with("ERR")
+  }
 
   expect_interrupted(edit session, :magnitude(14.0))
   expect_interrupted(edit session, :filter(:scale(10.0)))
