@@ -1,16 +1,20 @@
 # Old Sky Plate Finder
 
-A TCP server for an archive of glass photographs of the sky. Give it a star's position, drift and
-brightness, and it finds the plates that showed the star, each on its own date. It says where to look
-on each one, and builds a scanning order that is spread across the years.
+This is a TCP server for an archive of glass photographs of the sky. An astronomer gives it a star's
+position, drift and brightness, and it finds the plates that showed the star, each on its own date.
+It says where to look on each one, and builds an order of plates to scan that is spread across the
+years.
+
+## Finding a star and ordering its plates
+
+Build the server, and start it on the sample catalog, whose plates are invented.
 
     stet build
     tmp/main --listen 127.0.0.1:7070 --catalog sample/plates.json
 
-## A call
-
-Connect with any line client, such as `nc 127.0.0.1 7070`, and type the lines that are marked `>`,
-without the mark. This call looks for Barnard's Star among the sample's plates, which are invented.
+In another terminal, connect with any line client, such as `nc 127.0.0.1 7070`, and type the lines
+that are marked `>`, without the mark. This call finds Barnard's Star, rules out a plate that has a
+crack beside the star, and has the server choose four others. The later examples carry on from it.
 
 ```dialogue
 OK Old Sky Plate Finder, 17 plates. Send HELP for the commands
@@ -36,41 +40,45 @@ plate R-0310 1919-06-18 x=63.47 y=55.15 limit=15 scale=10
 plate R-1422 1950-07-08 x=65.96 y=87.32 limit=16 scale=10
 plate S-2208 1987-07-19 x=207.15 y=159.63 limit=21 scale=67.1
 OK order has 4 of 4 plates
-> QUIT
-OK goodbye
 ```
 
-| Command | What it does |
-|-|-|
-| `TARGET ra dec pmra pmdec mag [epoch]` | Sets the star, and clears the earlier results, filter and order |
-| `SEARCH` | Finds the plates that covered the star and were sensitive enough |
-| `MAG mag` | Corrects the star's magnitude and searches again, keeping your work, as below |
-| `FILTER [kind value]` | Sets a condition that they have to pass, as below |
-| `LIST [page]` | Lists those that pass, oldest first, 20 to a page |
-| `BROWSE [plate]`, `NEXT`, `PREV` | Shows one, with the star's distance from each edge and crack |
-| `QUOTA count` | Sets how many plates the order may have, from 1 to 1000. It starts at 10 |
-| `ADD [plate]`, `DROP [plate]` | Puts a plate in the order, or keeps it out. The default is the one being browsed |
-| `FILL` | Fills the rest of the order with plates that pass, spread across the years, and prints it |
-| `UNFILL` | Takes out every plate that a `FILL` chose, without dropping it. To keep one, `ADD` it first |
-| `ORDER` | Prints the order. The server doesn't save it, so pass this to the archivist |
-| `HELP`, `QUIT` | |
+The server doesn't save an order, so pass the printed one to the archivist before you hang up.
 
-`ra` and `dec` are ICRS (J2000), in degrees or as `h:m:s` and `d:m:s`, at the year `epoch` (2000 if
-left out). The drifts are in milliarcseconds a year, and `pmra` has cos(dec) in it, as Gaia's does.
-Every reply ends with a line that begins `OK` or `ERR code`.
+**Naming the star.** `ra` and `dec` are ICRS (J2000), in degrees or as `h:m:s` and `d:m:s`, at the
+year `epoch` (2000 if left out). The drifts `pmra` and `pmdec` are in milliarcseconds a year, and
+`pmra` has cos(dec) in it, as Gaia's does. `mag` is the expected magnitude, from -30 to 30.
 
 **Where to look.** `x` and `y` are millimeters from the plate's left and bottom edges, with the plate
 held so that the sky isn't mirrored: if north is up, east is to the left. `near_edge` and
 `near_crack` mark a star that is less than 3 mm from one. `limit` is the faintest magnitude that the
 plate shows, and `scale` is its arcseconds per millimeter.
 
-**Exact distances.** The star's distance from an edge or a crack is rounded to the nearest millionth
-of a millimeter before it's compared: for the marks, for `FILTER clear`, and for `FILL`'s choice
-within a year. The filter's bound isn't rounded, so a star exactly C mm clear passes
-`FILTER clear C` for any C of up to six decimals. Printed numbers and the search don't use this
-rounding, so a search may still miss a star that is exactly on the edge of the glass.
+**How the server chooses.** `FILL` keeps the plates that are in the order, and spreads the rest
+across the years. Within a year, it prefers a plate with no mark, then a deeper one, then the one
+where the star is farthest from an edge, and then the oldest.
 
-## Filters
+## The commands
+
+Every reply ends with a line that begins with `OK`, or with `ERR` and a code. A command that gets
+`ERR` changes nothing.
+
+| Command | What it does |
+|-|-|
+| `TARGET ra dec pmra pmdec mag [epoch]` | Sets the star, clears the earlier results, filter and order, and resets the quota |
+| `SEARCH` | Finds the plates that covered the star, edges included, and were sensitive enough |
+| `LIST [page]` | Lists them by date and then by id, 20 to a page |
+| `BROWSE [plate]`, `NEXT`, `PREV` | Shows one, with the star's distance from each edge and crack |
+| `QUOTA count` | Sets how many plates the order may have, from 1 to 1000. It starts at 10 |
+| `ADD [plate]`, `DROP [plate]` | Puts a plate in the order, or keeps it out. The default is the one being browsed |
+| `FILL` | Fills the rest of the order, and prints it |
+| `UNFILL` | Takes out every plate that a `FILL` chose, without dropping it. To keep one, `ADD` it first |
+| `ORDER` | Prints the order |
+| `FILTER [kind value]` | [Narrows the list](#narrowing-the-list) |
+| `MAG mag` | [Corrects the magnitude](#correcting-the-magnitude) |
+| `HELP` | Lists the commands and their arguments |
+| `QUIT` | Ends the call |
+
+## Narrowing the list
 
 `FILTER` sets one condition, in place of any earlier one of its kind. A found plate passes when it
 meets them all, and the bounds are inclusive.
@@ -83,48 +91,54 @@ meets them all, and the bounds are inclusive.
 | `FILTER clear C` | the star is at least C millimeters from every edge and crack, from 0 to 10000 |
 
 `FILTER scale off`, and likewise for each kind, removes one condition, and `FILTER off` removes them
-all. `FILTER` alone changes nothing. Each form replies with the conditions and the count:
+all. `FILTER` alone changes nothing. Each form replies with the conditions and the count.
 
-    filter dates=1904-07-02..1938-12-31 depth=6 scale=60 clear=3
-    OK passing 2 of 11
+```dialogue
+> FILTER dates 1904-07-02 1938
+filter dates=1904-07-02..1938-12-31
+OK passing 6 of 11
+> FILTER scale 60
+filter dates=1904-07-02..1938-12-31 scale=60
+OK passing 5 of 11
+```
 
-`LIST`, `BROWSE`, `NEXT` and `PREV` see only the plates that pass, and `FILL` chooses no other.
-`BROWSE` of a found plate that doesn't pass is `ERR filtered`, but `ADD` and `DROP` take its id.
-Plates that are in the order stay there and count toward their years, passing or not. To choose
-again under a new filter, send `UNFILL` and then `FILL`.
+`LIST`, `BROWSE`, `NEXT` and `PREV` see only the plates that pass, and `FILL` chooses no other. You
+stay on the browsed plate if it still passes. `BROWSE` of a found plate that doesn't pass is
+`ERR filtered`, but `ADD` and `DROP` take its id. Plates that are in the order stay there and count
+toward their years, passing or not. To choose again under a new filter, send `UNFILL` and then
+`FILL`.
 
 ## Correcting the magnitude
 
-After a search, `MAG` sets the star's expected magnitude, from -30 to 30, and searches again:
+After a search, `MAG` sets the star's expected magnitude, and finds the plates that a new `TARGET`
+and `SEARCH` would. You keep your quota, your filter's conditions and your drops, and you stay on
+the browsed plate if it's still listed. `FILTER depth` then measures from the new magnitude. Giving
+the magnitude that's already set changes nothing.
 
-    > MAG 9
-    target ra=269.452083 dec=4.693333 pmra=-802 pmdec=10362 mag=9 epoch=2000
-    OK found 12 plates, 1894-08-24 to 1987-07-19
+`MAG` puts no plate in the order, but you can `ADD` a newly found one, and a later `FILL` may choose
+it. An order only has plates that were found, so a fainter magnitude can rule out some of yours:
+- One that you added is never taken out for you. `MAG` gets `ERR too_faint` until you `DROP` each
+  added plate whose `limit` is below the new magnitude. The line ends with their ids, oldest first.
+- One that `FILL` chose leaves the order, without being dropped. The reply has a `removed` line for
+  each, oldest first.
 
-You keep your quota, filter, drops and order, and you stay on the browsed plate if it's still
-listed. `FILTER depth` now measures from the new magnitude. A newly found plate isn't put in the
-order, but you can `ADD` it, and a later `FILL` may choose it.
-
-An order only has plates that were found, so a fainter magnitude can rule out some of yours:
-- One that `FILL` chose leaves the order, without being dropped. After the target, the reply has a
-  line such as `removed R-0201` for each, in the order's own sequence, which is oldest first.
-- One that you added is never taken out for you. `MAG` gets `ERR too_faint` and changes nothing,
-  until you `DROP` each added plate whose `limit` is below the new magnitude. The line ends with
-  their ids, in the order's own sequence:
-
-      ERR too_faint first DROP the added plates whose limit is below that magnitude: B-0412 B-1187
+```dialogue
+> ADD R-0310
+OK order has 4 of 4 plates
+> MAG 15.5
+ERR too_faint first DROP the added plates whose limit is below that magnitude: R-0310
+> MAG 15
+target ra=269.452083 dec=4.693333 pmra=-802 pmdec=10362 mag=15 epoch=2000
+removed B-0412
+OK found 8 plates, 1916-05-27 to 1987-07-19
+> QUIT
+OK goodbye
+```
 
 ## The catalog
 
-It's a JSON list of plates, like [sample/plates.json](sample/plates.json), and is read at the start.
-The server won't start on a bad record or a repeated id, and exits with 2. It names the repeated id,
-or the first bad record, by its position from 1 and its id if that's valid, and then gives the line
-and the reason:
-
-    error: --catalog: record 12 (id R-2960): "plates.json":1: date must be a date, such as 2026-01-02
-
-Finding the record takes a second read, so a catalog that comes through a pipe gets only the line
-and the reason.
+The catalog is a JSON list of plates, like [sample/plates.json](sample/plates.json), and is read
+once, at the start. Each plate has these fields.
 
 | Field | Meaning |
 |-|-|
@@ -136,6 +150,15 @@ and the reason.
 | `rotation` | Optional. Which way its top faces, in degrees from north through east |
 | `cracks` | Optional. Each is a list of `{"x": …, "y": …}` points, measured as a star's `x` and `y` are. One point is a chip |
 
+The server won't start on a bad record or a repeated id, and exits with 2. It names the repeated id,
+or the first bad record, by its position from 1 and its id if that's valid, and then gives the line
+and the reason:
+
+    error: --catalog: record 12 (id R-2960): "plates.json":1: date must be a date, such as 2026-01-02
+
+Finding the record takes a second read, so a catalog that comes through a pipe gets only the line
+and the reason.
+
 ## Memory
 
 The server lets in only as many callers as it could answer if every search found every plate, and
@@ -146,71 +169,72 @@ machine's memory, and won't start if it couldn't answer even one. With 500,000 p
 Up to 100 crack points on each plate cost no places. With one crack of 100,000 points, a small
 catalog takes about 60 callers in 512 MB, where it would take about 400 without.
 
-## What's proved, and what's tested
+## Exact distances
 
-The proofs cover what each command does to your target, results and order, once it has been read
-(`Session.answer`, with the rules in [src/rules.stet](src/rules.stet)). For every command that gets
-an answer:
+The star's distance from an edge or a crack is rounded to the nearest millionth of a millimeter
+before it's compared: for the marks, for `FILTER clear`, and for `FILL`'s choice within a year. A
+distance that is halfway between two millionths may go to either. The filter's bound isn't rounded,
+so a star exactly C mm clear passes `FILTER clear C` for any C of up to six decimals. Printed
+numbers and the search don't use this rounding, so a search may still miss a star that is exactly on
+the edge of the glass.
+
+## What's proved
+
+`stet prove` checks the proofs. They cover what each command does to your target, results and order,
+once its line has been read, by the rules in [src/rules.stet](src/rules.stet). These hold for every
+command that gets an answer:
 - An order never has a plate twice or more plates than its quota, and only has plates that were
   found for its target.
 - A new target leaves no results, and its search begins with no filter, an empty order and a quota
-  of 10. No other command changes the star's position, drift or epoch, only `MAG` changes its
-  magnitude, and a second search changes nothing.
+  of 10. No other command changes the star's position, drift or epoch, and only `MAG` changes its
+  magnitude.
 - A command gets `ERR` just when the rules refuse it, and then it changes nothing. The one other
   case is a `SEARCH`, `MAG`, `FILTER` or `FILL` that is interrupted, which gets `ERR busy` and
   changes nothing either.
-- A search keeps exactly the plates that are sensitive enough and have the star's spot on the glass,
-  edges included.
+- A search keeps exactly the plates that are sensitive enough and have the star's spot on the glass.
+  A second search changes nothing.
 - The list, which is also what you browse, has exactly the found plates that meet all your
   conditions. Each is there once, by date and then by id, and on one page.
-- `FILTER` changes just the conditions that it names, and never the order or the drops. With no
-  conditions, every found plate passes. You stay on the browsed plate just when it still passes.
-- After `MAG`, the found plates are exactly those that a new `TARGET` and `SEARCH` would find. You
-  stay on the browsed plate just when it's still listed.
-- `MAG` keeps your quota, your filter's conditions, your drops and the plates that you added. It puts
-  no plate in the order, and takes out just those that `FILL` chose and that are no longer found.
-  Its reply is made from exactly those, in the order's sequence.
-- After a search, `MAG` is refused just when a plate that you added has a limit below the new
-  magnitude, and the refusal is made from exactly those plates, in the order's sequence. Giving the
-  magnitude that's already set changes nothing.
+- `FILTER` changes just the conditions that it names, and never the order or the drops. You stay on
+  the browsed plate just when it still passes.
+- `MAG` finds, keeps, takes out and refuses just what [its section](#correcting-the-magnitude) says.
+  Its reply is made from exactly the plates that it takes out, or that make it refuse.
 - `ADD`, `DROP`, `QUOTA`, `BROWSE`, `NEXT` and `PREV` make their one change, and no other. `LIST`,
-  `ORDER`, `HELP` and `FILTER` alone make none.
+  `ORDER` and `HELP` make none.
 - `FILL` keeps the plates that are in the order, and chooses only usable ones, which pass and aren't
-  dropped. It leaves no place empty that a usable plate could take. It gives no year a second plate
-  while a year with a usable plate has none, counting the ordered plates whether or not they pass.
+  dropped. It leaves no place empty that a usable plate could take, and gives no year a second plate
+  while a year with a usable plate has none. Within a year, it takes the best ranked usable plates,
+  and the oldest of a tie.
 - `UNFILL` leaves exactly the plates that you added and haven't since dropped, and changes nothing
   else.
-- Within a year, `FILL` takes the best ranked usable plates, and the oldest of a tie.
-
-**The measurements that these rules use are only tested:** the star's spot, its distances from edges
-and cracks, a plate's depth, and its rank (unmarked first, then deeper, then farther from an edge).
-The rounding of distances is tested too, on exact bounds and ties all over the sky. A distance that
-is halfway between two millionths may go to either.
+- Carrying out a command reaches nothing that callers share and can change.
 
 It's also proved that the catalog keeps every plate that was read, unless two have the same id, and
-that the allowances for calls, searches, filters and fills add up to no more than two thirds of the
-memory limit, where a `MAG` counts as a search. That those allowances are enough, even to browse a
-finely cracked plate, and that the server keeps to them, is only tested.
+that the memory allowed for calls and their work adds up to no more than two thirds of the limit.
 
-Only tested:
-- The star's motion and its spot on the glass, against separate spherical trigonometry, including at
-  the poles and across 0h. The distance to a crack, against a search along it, and the distances to
-  the edges and the marks, on cases worked by hand.
-- That the years take turns for their third and later plates, and that the chosen years are as
-  evenly spaced as they can be, against trying every choice.
-- Reading commands and the catalog's file, naming a bad record, and that a line that isn't
-  understood changes nothing.
-- The text of replies, including that a printed order or page has the right plates, that `MAG`
-  prints the ids of the plates that its reply is made from, and the count and dates that `SEARCH`
-  and `MAG` report.
-- The connection: that each line gets its reply, the timeouts, that a full server turns a newcomer
-  away and keeps a slow typist, and that callers don't affect each other. The compiler does check
-  that carrying out a command reaches no shared state. The interrupted `ERR busy` is tested without
-  a connection.
-- That a `SEARCH`, `MAG`, `FILTER` or `FILL` gets `ERR busy` only if it's interrupted, and that
-  otherwise its result, which is worked out on another thread, is kept for your next command.
-- Size: with 500,000 plates that all show the star, a search or a filter takes about 0.1 s, a `MAG`
-  as long as the two together, and a fill 0.4 s.
+## What's only tested
+
+`stet test --scripts` runs the tests. None of the following is proved.
+- The measurements that the proved rules use are only tested. The star's motion and its spot on the
+  glass are compared with separate spherical trigonometry, including at the poles and across 0h, and
+  the distance to a crack with a search along it. The distances to the edges, the marks, and a
+  plate's depth and rank are tried on cases worked by hand, and the rounding on exact bounds and
+  ties all over the sky.
+- Tests check that the years take turns for their third and later plates, and that the chosen years
+  are as evenly spaced as they can be, by trying every choice.
+- Tests check how commands and the catalog's file are read, how a bad record is named, and that a
+  line that isn't understood changes nothing.
+- Tests check the text of replies, including the examples of a call above. That takes in the plates
+  of a printed order or page, the ids that `MAG` prints, and the count and dates of a search.
+- Tests check that each line gets its reply, that the timeouts work, that a full server turns a
+  newcomer away and keeps a slow typist, and that callers don't affect each other.
+- Tests check that a command gets `ERR busy` only if it's interrupted, and that otherwise its
+  result, which is worked out on another thread, is kept for your next command. The interruption is
+  tested without a connection.
+- Tests check that the memory that's allowed is enough, even to browse a finely cracked plate, and
+  that the server keeps to it.
+- A test runs 500,000 plates that all show the star. A search or a filter then takes about 0.1 s, a
+  `MAG` as long as the two together, and a fill 0.4 s.
 
 Ranges of numbers are checked as they come in. Arithmetic and indexes are checked at run time where
 they aren't proved safe, as are a few assumptions of `FILL`'s. A failure there would end only that
